@@ -1,0 +1,20 @@
+# Notes
+
+## Open questions about the spec
+- **May a player buy the smallest factor of a prime?** It's the cell's own number, so it nearly gives
+  the answer away. It's sold, since the spec makes no exception, but at a much higher price.
+- **Does the notebook read the prime marks, or only the tests?** It reads both, so a position is
+  "still possible" only if it fits everything that the player has seen.
+- **Does the notebook name the positions that are left?** Not for free, or there would be nothing
+  for the player to work out. It gives their count, their stretch of the spiral and the remainders.
+- **What is "turned sideways"?** Any number of quarter turns. The window is never mirrored.
+
+## Rules that must always hold
+1. A cell is marked exactly when its number is prime.
+2. Every factor and difference that I buy is exact, and is about the place where I really stand.
+3. The notebook never eliminates my true position, and never keeps one that my evidence rules out.
+4. No remainder in the notebook is false of my number.
+5. A suggested test separates at least two of the positions still possible, and there is one to
+   suggest as long as two different numbers are possible.
+6. I win exactly when I name the number at the center.
+7. I pay only the listed price, and never twice for the same answer.
