@@ -1,0 +1,3 @@
+# Lost on the Spiral
+
+A number detective puzzle for the terminal. SPEC.md describes it.

@@ -1,0 +1,64 @@
+// The square spiral. It has 1 at the origin and 2 to the east of it, and winds counterclockwise.
+// Lap k is the square ring k steps from the origin, and ends in the southeast with (2k + 1)².
+
+pub const last_number = 1_000_000
+
+// A number that a player can stand on. These lie within 500 steps of the origin, and Coordinate
+// leaves room to look around from there.
+pub type Number = Int where 1 <= it <= last_number
+pub type Coordinate = Int where -1000 <= it <= 1000
+
+// x grows to the east, and y to the north.
+pub data Point { x: Coordinate, y: Coordinate }
+
+pub fn number_at(point: Point) -> Int {
+  claim result >= 1
+
+  Point { x, y } = point
+  lap = max(x.abs(), y.abs())
+  end = (2 * lap + 1) * (2 * lap + 1)
+  if y == -lap { return end - (lap - x) }
+  if x == -lap { return end - 2 * lap - (lap + y) }
+  if y == lap { return end - 4 * lap - (lap + x) }
+  end - 6 * lap - (lap - y)
+}
+
+fn lap_of(number: Number) -> Int {
+  claim 0 <= result <= 500
+  claim number <= (2 * result + 1) * (2 * result + 1)
+  claim result == 0 or (2 * result - 1) * (2 * result - 1) < number
+
+  ((number - 1).isqrt() + 1) / 2
+}
+
+pub fn locate(number: Number) -> Point {
+  claim number_at(result) == number
+  claim result.x.abs() <= 500 and result.y.abs() <= 500
+
+  lap = lap_of(number)
+  before_end = (2 * lap + 1) * (2 * lap + 1) - number
+  if before_end <= 2 * lap { return Point { x: lap - before_end, y: -lap } }
+  if before_end <= 4 * lap { return Point { x: -lap, y: before_end - 3 * lap } }
+  if before_end <= 6 * lap { return Point { x: before_end - 5 * lap, y: lap } }
+  Point { x: lap, y: 7 * lap - before_end }
+}
+
+// Where a pen goes next as it draws the spiral. It turns left at the corners of each lap, except
+// in the southeast, where it first takes one more step to begin the next lap.
+spec fn is_next_step(from: Point, to: Point) -> Bool {
+  if from.y <= -from.x.abs() {
+    to.x == from.x + 1 and to.y == from.y
+  } else if from.x > from.y and from.x > -from.y {
+    to.x == from.x and to.y == from.y + 1
+  } else if from.y >= from.x and from.y > -from.x {
+    to.x == from.x - 1 and to.y == from.y
+  } else {
+    to.x == from.x and to.y == from.y - 1
+  }
+}
+
+pub proof fn counts_along_the_spiral(from: Point, to: Point) {
+  require is_next_step(from, to)
+  claim number_at(Point { x: 0, y: 0 }) == 1
+  claim number_at(to) == number_at(from) + 1
+}
