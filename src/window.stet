@@ -1,0 +1,62 @@
+// The 5 by 5 window that the player sees, and which numbers lie under it.
+import ./primes { is_prime }
+import ./spiral { Point }
+
+pub const width = 5
+pub const cell_count = width * width
+
+// Cells are counted in reading order, and named A1 to E5, with a letter for the column.
+pub type Cell = Int where 0 <= it < cell_count
+pub const center: Cell = cell_count / 2
+
+pub fn cell_name(cell: Cell) -> Text { "{Char("ABCDE"[cell % width])}{cell / width + 1}" }
+
+// From here up, a window holds neither 1, which has no smallest factor, nor any prime below 29.
+pub const first_center = 100
+pub type Center = Int where first_center <= it <= spiral.last_number
+
+// Every number under a window is below this. The last center is on lap 500, and sees lap 502.
+pub const number_limit = 1005 * 1005 + 1
+
+// The side of the spiral that is at the top of the window.
+pub type Facing = north | east | south | west
+
+pub data Position { number: Center, facing: Facing }
+
+// For each cell, whether it's prime.
+pub type Marks = [Bool; cell_count]
+
+pub fn Position.point_under(self, cell: Cell) -> Point {
+  Point { x, y } = spiral.locate(@number)
+  right = cell % width - 2
+  up = 2 - cell / width
+  match @facing {
+    :north => Point { x: x + right, y: y + up }
+    :east => Point { x: x + up, y: y - right }
+    :south => Point { x: x - right, y: y - up }
+    :west => Point { x: x - up, y: y + right }
+  }
+}
+
+pub fn Position.number_in(self, cell: Cell) -> Int {
+  claim 25 < result < number_limit
+  claim if cell == center { result == @number }
+
+  spiral.number_at(@point_under(cell))
+}
+
+pub spec fn shows(position: Position, marks: Marks) -> Bool {
+  every cell in 0..cell_count { marks[cell] == is_prime(position.number_in(cell)) }
+}
+
+pub fn Position.marks(self) -> Marks {
+  claim shows(self, result)
+
+  var marks = [false; cell_count]
+  for cell in 0..cell_count {
+    number = @number_in(cell)
+    marks[cell] = primes.smallest_factor(number) == number
+  }
+
+  marks
+}
