@@ -11,32 +11,36 @@ pub type Coordinate = Int where -1000 <= it <= 1000
 // x grows to the east, and y to the north.
 pub data Point { x: Coordinate, y: Coordinate }
 
+pub fn Point.lap(self) -> Int { max(@x.abs(), @y.abs()) }
+
+pub fn lap_end(lap: Int) -> Int { (2 * lap + 1) * (2 * lap + 1) }
+
 pub fn number_at(point: Point) -> Int {
-  claim result >= 1
+  claim result <= lap_end(point.lap())
+  claim if point.lap() > 0 { result > lap_end(point.lap() - 1) }
 
   Point { x, y } = point
-  lap = max(x.abs(), y.abs())
-  end = (2 * lap + 1) * (2 * lap + 1)
+  lap = point.lap()
+  end = lap_end(lap)
   if y == -lap { return end - (lap - x) }
   if x == -lap { return end - 2 * lap - (lap + y) }
   if y == lap { return end - 4 * lap - (lap + x) }
   end - 6 * lap - (lap - y)
 }
 
-fn lap_of(number: Number) -> Int {
+pub fn lap_of(number: Number) -> Int {
   claim 0 <= result <= 500
-  claim number <= (2 * result + 1) * (2 * result + 1)
-  claim result == 0 or (2 * result - 1) * (2 * result - 1) < number
+  claim number <= lap_end(result) and (result == 0 or lap_end(result - 1) < number)
 
   ((number - 1).isqrt() + 1) / 2
 }
 
 pub fn locate(number: Number) -> Point {
   claim number_at(result) == number
-  claim result.x.abs() <= 500 and result.y.abs() <= 500
+  claim result.lap() == lap_of(number)
 
   lap = lap_of(number)
-  before_end = (2 * lap + 1) * (2 * lap + 1) - number
+  before_end = lap_end(lap) - number
   if before_end <= 2 * lap { return Point { x: lap - before_end, y: -lap } }
   if before_end <= 4 * lap { return Point { x: -lap, y: before_end - 3 * lap } }
   if before_end <= 6 * lap { return Point { x: before_end - 5 * lap, y: lap } }

@@ -15,8 +15,8 @@ pub fn cell_name(cell: Cell) -> Text { "{Char("ABCDE"[cell % width])}{cell / wid
 pub const first_center = 100
 pub type Center = Int where first_center <= it <= spiral.last_number
 
-// Every number under a window is below this. The last center is on lap 500, and sees lap 502.
-pub const number_limit = 1005 * 1005 + 1
+// A window reaches two laps beyond its center.
+pub fn highest_in_sight(number: Center) -> Size { spiral.lap_end(spiral.lap_of(number) + 2) }
 
 // The side of the spiral that is at the top of the window.
 pub type Facing = north | east | south | west
@@ -27,6 +27,8 @@ pub data Position { number: Center, facing: Facing }
 pub type Marks = [Bool; cell_count]
 
 pub fn Position.point_under(self, cell: Cell) -> Point {
+  claim (result.lap() - spiral.lap_of(@number)).abs() <= 2
+
   Point { x, y } = spiral.locate(@number)
   right = cell % width - 2
   up = 2 - cell / width
@@ -39,7 +41,7 @@ pub fn Position.point_under(self, cell: Cell) -> Point {
 }
 
 pub fn Position.number_in(self, cell: Cell) -> Int {
-  claim 25 < result < number_limit
+  claim 25 < result <= highest_in_sight(@number)
   claim if cell == center { result == @number }
 
   spiral.number_at(@point_under(cell))

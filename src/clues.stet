@@ -1,0 +1,27 @@
+// The tests that are for sale, and what their answers say about a position.
+import ./primes { is_smallest_factor }
+import ./window { Cell, Position }
+
+// A difference is the first cell's number minus the second's.
+pub type Test = factor(Cell) | difference(Cell, Cell)
+
+pub type Clue = answered(Test, Int) | wrong_guess(Int)
+
+pub fn Test.answer_at(self, position: Position) -> Int {
+  claim match self {
+    :factor(cell) => is_smallest_factor(result, position.number_in(cell))
+    :difference(a, b) => position.number_in(b) + result == position.number_in(a)
+  }
+
+  match self {
+    :factor(cell) => primes.smallest_factor(position.number_in(cell))
+    :difference(a, b) => position.number_in(a) - position.number_in(b)
+  }
+}
+
+pub fn Clue.fits(self, position: Position) -> Bool {
+  match self {
+    :answered(test, answer) => test.answer_at(position) == answer
+    :wrong_guess(number) => position.number != number
+  }
+}

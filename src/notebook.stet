@@ -1,0 +1,71 @@
+// The evidence so far, and the positions that fit it. The notebook is never told the true position.
+import ./clues { Clue, Test }
+import ./levels { Level, allows }
+import ./primes
+import ./window { Marks, Position, shows }
+
+// A clue, with how many positions were possible before it and after it.
+pub data Entry { clue: Clue, before: Size, after: Size }
+
+pub type Notebook {
+  pub readonly level: Level,
+  pub readonly marks: Marks,
+  pub readonly entries: List<Entry>,
+  pub readonly suspects: List<Position>,
+}
+  // The suspects are all of the positions that fit the evidence, and no others.
+  claim every position: Position {
+    @suspects.has(position)
+      == (allows(@level, position) and shows(position, @marks) and fits_all(@entries, position))
+  }
+
+pub spec fn fits_all(entries: [Entry], position: Position) -> Bool {
+  every entry in entries { entry.clue.fits(position) }
+}
+
+fn is_look_alike(position: Position, marks: Marks, table: primes.Table) -> Bool {
+  claim result == shows(position, marks)
+
+  for cell in 0..window.cell_count {
+    if table.has(position.number_in(cell)) != marks[cell] { return false }
+  }
+
+  true
+}
+
+fn look_alikes(level: Level, marks: Marks) -> List<Position> {
+  claim every position: Position {
+    result.has(position) == (allows(level, position) and shows(position, marks))
+  }
+
+  table = primes.Table.below(window.highest_in_sight(level.last) + 1)
+  facings = level.facings()
+  var found = List<Position>()
+  for number in window.first_center..level.last + 1 {
+    for facing in facings {
+      position = Position { number, facing }
+      if is_look_alike(position, marks, table) { found.push(position) }
+    }
+  }
+
+  found
+}
+
+pub fn Notebook.new(level: Level, marks: Marks) -> Notebook {
+  claim result.level == level and result.marks == marks and result.entries.is_empty()
+
+  Notebook { level, marks, entries: [], suspects: look_alikes(level, marks) }
+}
+
+pub fn Notebook.record(edit self, clue: Clue) {
+  claim @level == old @level and @marks == old @marks
+  claim @entries
+    == old @entries + [Entry { clue, before: old @suspects.size, after: @suspects.size }]
+  claim every position: Position {
+    @suspects.has(position) == ((old @suspects).has(position) and clue.fits(position))
+  }
+
+  before = @suspects.size
+  @suspects.retain(position => clue.fits(position))
+  @entries.push(Entry { clue, before, after: @suspects.size })
+}

@@ -1,0 +1,32 @@
+// The positions and counts here come from a separate program that walks the spiral and sieves it.
+import ./window { Center, Facing }
+
+fn notebook_at(level: Level, number: Center, facing: Facing) -> Notebook {
+  Notebook(level, Position { number, facing }.marks())
+}
+
+test "starts with every position that shows the same marks" {
+  expect notebook_at(:easy, 5002, :north).suspects.map(each => each.number) == [2800, 5002]
+  expect notebook_at(:normal, 5002, :east).suspects.size == 61
+}
+
+test "each clue narrows the suspects, and its entry says by how much" {
+  var notebook = notebook_at(:normal, 5002, :east)
+  notebook.record(:answered(:factor(1), 3))
+  notebook.record(:answered(:difference(0, window.center), -548))
+  expect notebook.suspects == [Position { number: 5002, facing: :east }]
+  expect notebook.entries.map(entry => (entry.before, entry.after)) == [(61, 46), (46, 1)]
+}
+
+test "a wrong guess rules out just that number" {
+  var notebook = notebook_at(:easy, 5002, :north)
+  notebook.record(:wrong_guess(2800))
+  expect notebook.suspects == [Position { number: 5002, facing: :north }]
+}
+
+test "finds a player at either end of each level" {
+  level = each(Level.all)
+  number = each(window.first_center, level.last)
+  facing = level.facings().last() else panic("a level has a facing")
+  expect notebook_at(level, number, facing).suspects.has(Position { number, facing })
+}
