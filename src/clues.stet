@@ -1,6 +1,6 @@
 // The tests that are for sale, and what their answers say about a position.
 import ./primes { is_smallest_factor }
-import ./window { Cell, Position }
+import ./window { Cell, Marks, Position }
 
 // A difference is the first cell's number minus the second's.
 pub type Test = factor(Cell) | difference(Cell, Cell)
@@ -16,6 +16,21 @@ pub fn Test.answer_at(self, position: Position) -> Int {
   match self {
     :factor(cell) => primes.smallest_factor(position.number_in(cell))
     :difference(a, b) => position.number_in(a) - position.number_in(b)
+  }
+}
+
+pub const factor_price = 1
+pub const difference_price = 3
+
+// A prime's smallest factor is its own number, which all but solves the case.
+pub const prime_factor_price = 12
+
+pub fn Test.price(self, marks: Marks) -> Int {
+  claim result > 0
+
+  match self {
+    :factor(cell) => if marks[cell] { prime_factor_price } else { factor_price }
+    :difference(_, _) => difference_price
   }
 }
 

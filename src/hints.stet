@@ -1,0 +1,83 @@
+// Chooses a test to suggest. It sees only the notebook, so a hint can't leak the true position.
+import ./clues { Test }
+import ./notebook { Notebook }
+import ./window { Cell, Position, shows }
+
+pub spec fn separates(test: Test, suspects: [Position]) -> Bool {
+  any a in suspects {
+    any b in suspects { test.answer_at(a) != test.answer_at(b) }
+  }
+}
+
+pub spec fn is_one_number(suspects: [Position]) -> Bool {
+  every a in suspects {
+    every b in suspects { a.number == b.number }
+  }
+}
+
+fn has_two_answers(test: Test, suspects: [Position]) -> Bool {
+  claim result == separates(test, suspects)
+
+  first = suspects.first() else return false
+  answer = test.answer_at(first)
+  suspects.any(suspect => test.answer_at(suspect) != answer)
+}
+
+// How many suspects would give each answer that the test could have.
+pub fn group_sizes(test: Test, suspects: [Position]) -> List<Int> {
+  var sizes = Map<Int, Int>()
+  for suspect in suspects { sizes.increment(test.answer_at(suspect)) }
+  sizes.values()
+}
+
+// What the answer is expected to tell, in bits, if every suspect is equally likely.
+fn information(test: Test, suspects: [Position]) -> F64 {
+  group_sizes(test, suspects).sum(size => {
+    share = F64(size) / F64(suspects.size)
+    -share * share.log2()
+  })
+}
+
+// Only differences from the center are offered. Any other follows from two of those, so it can't
+// separate suspects that they don't.
+fn tests_to_consider() -> List<Test> {
+  claim every cell in 0..window.cell_count {
+    result.has(:factor(cell)) and result.has(:difference(cell, window.center))
+  }
+
+  var tests = List<Test>()
+  for cell in 0..window.cell_count {
+    tests.push(:factor(cell))
+    tests.push(:difference(cell, window.center))
+  }
+
+  tests
+}
+
+// Returns the test that tells the most for each coin.
+pub fn suggest(notebook: Notebook) -> Test? {
+  claim if result is some(test) { separates(test, notebook.suspects) }
+  claim if result is none and notebook.marks.has(true) { is_one_number(notebook.suspects) }
+
+  useful = tests_to_consider().filter(test => has_two_answers(test, notebook.suspects))
+  spec prime = notebook.marks.find(true) else window.center
+  prove if notebook.marks.has(true) and useful.is_empty() { is_one_number(notebook.suspects) } by {
+    prime_gives_away_center(notebook, prime)
+  }
+
+  useful.max_by(test => information(test, notebook.suspects) / F64(test.price(notebook.marks)))
+}
+
+// A prime's factor is the cell's own number, and its difference from the center does the rest.
+proof fn prime_gives_away_center(notebook: Notebook, cell: Cell) {
+  require notebook.marks[cell]
+  claim separates(:factor(cell), notebook.suspects)
+    or separates(:difference(cell, window.center), notebook.suspects)
+    or is_one_number(notebook.suspects)
+
+  prove every suspect in notebook.suspects {
+    Test.factor(cell).answer_at(suspect) == suspect.number_in(cell)
+  } by {
+    prove shows(suspect, notebook.marks)
+  }
+}
