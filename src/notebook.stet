@@ -69,3 +69,12 @@ pub fn Notebook.record(edit self, clue: Clue) {
   @suspects.retain(position => clue.fits(position))
   @entries.push(Entry { clue, before, after: @suspects.size })
 }
+
+// Whether this test has been answered. A difference also answers its reverse.
+pub fn Notebook.has_answer(self, test: Test) -> Bool {
+  @entries.any(entry => entry.clue is :answered(asked, _) and is_same_question(asked, test))
+}
+
+fn is_same_question(asked: Test, test: Test) -> Bool {
+  asked == test or (test is :difference(a, b) and asked == :difference(b, a))
+}
