@@ -27,7 +27,9 @@ pub type Game {
 
 // Returns none if the level has no such position, or its window has no prime.
 pub fn Game.at(level: Level, truth: Position) -> Game? {
-  claim if result is some(game) { game.truth == truth and game.bill == 0 }
+  claim if result is some(game) {
+    game.truth == truth and game.notebook.level == level and game.bill == 0
+  }
 
   marks = truth.marks()
   if truth.number > level.last or not level.facings().has(truth.facing) { return none }

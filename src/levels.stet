@@ -1,10 +1,11 @@
 // Where on the spiral a player can be lost.
 import ./window { Center, Facing, Position }
 
-pub table Level | last: Center | may_turn: Bool {
-  easy          | 10_000       | false
-  normal        | 100_000      | true
-  hard          | 1_000_000    | true
+// A case starts with at least `crowd` positions that show the same marks.
+pub table Level | last: Center | may_turn: Bool | crowd: Int {
+  easy          | 10_000       | false          | 8
+  normal        | 100_000      | true           | 100
+  hard          | 1_000_000    | true           | 500
 }
 
 pub spec fn allows(level: Level, position: Position) -> Bool {
