@@ -2,7 +2,7 @@
 import ./clues { Clue, Test }
 import ./levels { Level, allows }
 import ./primes
-import ./window { Marks, Position, shows }
+import ./window { Cell, Marks, Position, shows }
 
 // A clue, with how many positions were possible before it and after it.
 pub data Entry { clue: Clue, before: Size, after: Size }
@@ -77,4 +77,17 @@ pub fn Notebook.has_answer(self, test: Test) -> Bool {
 
 fn is_same_question(asked: Test, test: Test) -> Bool {
   asked == test or (test is :difference(a, b) and asked == :difference(b, a))
+}
+
+// The cell's smallest factor, if it has been bought.
+pub fn Notebook.factor_of(self, cell: Cell) -> Int? {
+  claim if result is some(factor) {
+    every suspect in @suspects { primes.is_smallest_factor(factor, suspect.number_in(cell)) }
+  }
+
+  for entry in @entries {
+    if entry.clue is :answered(:factor(tested), factor) and tested == cell { return factor }
+  }
+
+  none
 }

@@ -1,9 +1,20 @@
 // Everything that the player reads, as text. Nothing here prints.
+import ./clues { Clue, Test }
+import ./game { Game }
+import ./hints
+import ./levels { Level }
+import ./notebook { Entry, Notebook }
 import ./spiral { Point }
-import ./window { Cell, Marks }
+import ./window { Cell, cell_name, center }
+
+pub fn coins(count: Int) -> Text { count.with_noun("coin", "coins") }
+
+fn positions(count: Int) -> Text {
+  "{count.with_commas()} position{if count == 1 { "" } else { "s" }}"
+}
 
 // The first 25 numbers, to show how the spiral winds.
-pub fn first_laps() -> Text {
+fn first_laps() -> Text {
   var rows = List<Text>()
   for y in reverse -2..=2 {
     var row = ""
@@ -18,7 +29,7 @@ pub fn first_laps() -> Text {
 fn grid(label: fn(Cell) -> Text) -> Text {
   var labels = List<Text>(), size = 4
   for cell in 0..window.cell_count {
-    text = if cell == window.center { "[{label(cell)}]" } else { "{label(cell)} " }
+    text = if cell == center { "[{label(cell)}]" } else { "{label(cell)} " }
     size = max(size, text.size + 1)
     labels.push(text)
   }
@@ -32,6 +43,123 @@ fn grid(label: fn(Cell) -> Text) -> Text {
   rows.map(row => row.trim_end()).join("\n")
 }
 
-pub fn scrap(marks: Marks) -> Text {
-  grid(cell => if marks[cell] { "#" } else { "." })
+// The window, with the factors that have been bought written in.
+pub fn scrap(notes: Notebook) -> Text {
+  grid(cell => {
+    if notes.marks[cell] { return "#" }
+    if notes.factor_of(cell) is some(factor) { "{factor}" } else { "." }
+  })
+}
+
+pub fn range(level: Level) -> Text { "{window.first_center} to {level.last.with_commas()}" }
+
+pub fn briefing(notes: Notebook, seed: u64, par: Int) -> Text {
+  facing = if notes.level.may_turn { "It may have been turned" } else { "North is at the top" }
+  """
+    LOST ON THE SPIRAL    {notes.level.name} case {seed}, par {coins(par)}
+
+    You are standing on N, a number from {range(notes.level)}, in the brackets.
+    This scrap of the spiral has a # on each prime. {facing}.
+
+    {scrap(notes)}
+
+    It matches {positions(notes.suspects.size)}. Which is yours?
+    Try: factor B2, diff B2 C3, notebook, hint, guess 4321, or help.
+    """
+}
+
+pub fn help() -> Text {
+  """
+    The counting numbers wind outward in a square spiral, with north at the top:
+
+    {first_laps()}
+
+    Name N, the number at the center of your scrap, for as few coins as you can.
+
+                     coins
+      factor B2      {clues.factor_price}   the smallest factor of a cell ({clues.prime_factor_price} coins if it's a prime)
+      diff B2 D4     {clues.difference_price}   B2 minus D4. With one cell, that cell minus N
+      hint           {game.hint_price}   a test that is sure to rule something out
+      names          {game.names_price}   the numbers still possible, once there are {game.max_names} or fewer
+      guess 4321     {game.wrong_guess_price}   if it's wrong, and free if it's right
+      notebook           what you know, and what it rules out
+      look               the scrap, with the factors you have bought
+      give up, quit      with the answer, or without
+
+    f, d, g, n and l are short for factor, diff, guess, notebook and look.
+    The cells of one checkerboard color are all even, and never worth a coin.
+    Par is the price of the tests that the hints would suggest, plus the names.
+    To beat it, work N out from the notebook's remainders.
+    """
+}
+
+// The center is N wherever the game speaks of its number.
+fn term(cell: Cell) -> Text {
+  if cell == center { "N" } else { cell_name(cell) }
+}
+
+pub fn clue_text(clue: Clue) -> Text {
+  match clue {
+    :answered(:factor(cell), factor) => "{term(cell)}'s smallest factor is {factor.with_commas()}"
+    :answered(:difference(a, b), gap) => "{term(a)} - {term(b)} = {gap.with_commas()}"
+    :wrong_guess(number) => "N is not {number.with_commas()}"
+  }
+}
+
+fn command_for(test: Test) -> Text {
+  match test {
+    :factor(cell) => "factor {cell_name(cell)}"
+    :difference(a, b) => "diff {cell_name(a)} {cell_name(b)}"
+  }
+}
+
+pub fn hint(notes: Notebook, suggestion: Test?) -> Text {
+  test = suggestion else return "Only one number fits, so there is nothing left to separate."
+  sizes = hints.group_sizes(test, notes.suspects)
+  largest = sizes.max() else panic("a suggested test has two answers")
+  """
+    Try {command_for(test)}, for {coins(test.price(notes.marks))}.
+    It splits the {positions(notes.suspects.size)} into {sizes.size} groups, and leaves at most {largest.with_commas()}.
+    """
+}
+
+pub fn names(notes: Notebook) -> Text {
+  "Still possible: {notes.suspects.map(suspect => suspect.number.with_commas()).join("  ")}"
+}
+
+// What the latest clue did. `before` is how many positions there were without it.
+pub fn progress(notes: Notebook, before: Int) -> Text {
+  left = notes.suspects.size
+  if left == before {
+    return "That rules out no position, so you still have {left.with_commas()}."
+  }
+
+  "That rules out {positions(before - left)}, and leaves {left.with_commas()}."
+}
+
+fn evidence_row(what: Str, ruled_out: Str, left: Str) -> Text {
+  "{what.pad_end(38)}{ruled_out.pad_start(10)}{left.pad_start(8)}"
+}
+
+fn evidence(notes: Notebook) -> Text {
+  level = notes.level
+  all = (level.last - window.first_center + 1) * level.facings().size
+  alike = notes.entries.first()?.before else notes.suspects.size
+  var rows: List<Text> = [
+    evidence_row("EVIDENCE", "rules out", "leaves"),
+    evidence_row("  The prime marks", (all - alike).with_commas(), alike.with_commas()),
+  ]
+  for Entry { clue, before, after } in notes.entries {
+    rows.push(
+      evidence_row("  {clue_text(clue)}", (before - after).with_commas(), after.with_commas())
+    )
+  }
+
+  rows.join("\n")
+}
+
+pub fn notebook_page(play: Game) -> Text {
+  var sections: List<Text> = [evidence(play.notebook)]
+  if play.has_names { sections.push(names(play.notebook)) }
+  sections.join("\n\n")
 }

@@ -1,11 +1,13 @@
 import ./window { Position }
 
-test "draws the primes in their cells, with the center in brackets" {
-  expect scrap(Position { number: 106, facing: :north }.marks()) == """
+test "draws the primes and the bought factors, with the center in brackets" {
+  var notes = Notebook(:easy, Position { number: 106, facing: :north }.marks())
+  notes.record(:answered(:factor(10), 2))
+  expect scrap(notes) == """
          A   B   C   D   E
       1  .   #   .   #   .
       2  .   .   .   .   .
-      3  .   #  [.]  .   .
+      3  2   #  [.]  .   .
       4  .   .   #   .   #
       5  .   .   .   #   .
     """

@@ -1,6 +1,7 @@
 #!/bin/sh
-# Runs the built program, $PROGRAM, in an empty folder.
+# Plays one short case with the built program, $PROGRAM, in an empty folder.
 set -eu
 
-"$PROGRAM" > out
-grep -q '19   6   1   2  11' out
+printf 'diff A1\nguess 4677\n' | "$PROGRAM" --case 1 > out
+grep -qF 'A1 - N = 560.' out
+grep -qF 'Found! N is 4,677.' out

@@ -1,0 +1,42 @@
+import ./window { Position }
+
+// 61 positions look like this one.
+fn sample() -> Session {
+  Session(Game.at(:normal, Position { number: 5002, facing: :east }) else panic("it's a fair case"))
+}
+
+test "a test's reply has its answer, what it ruled out and the bill" {
+  var session = sample()
+  expect session.respond("factor b1").text == """
+    B1's smallest factor is 3. That rules out 15 positions, and leaves 46.
+    [Paid 1 coin. Spent 1, par {session.par}.]
+    """
+  expect session.respond("f b1").text
+    == "B1's smallest factor is 3. You knew that already, so it's free."
+  expect session.respond("f a1").text
+    .contains("is 2. That rules out no position, so you still have 46.")
+  expect session.respond("diff a1").text.starts_with("A1 - N = -548. That rules out 45 positions")
+  expect session.respond("hint").text.starts_with("Only one number fits")
+  expect session.respond("names").text.starts_with("Still possible: 5,002\n")
+  expect session.respond("notebook").text.ends_with("Still possible: 5,002")
+}
+
+test "the suggested command can be typed as it's printed" {
+  var session = sample()
+  (command, _) = session.respond("hint").text.trim_prefix("Try ").cut(',')
+  _ = session.respond(command)
+  expect session.play.notebook.suspects.size < 61
+}
+
+test "slips and free commands cost nothing, and keep the secret" {
+  var session = sample()
+  reply =
+    session.respond(each("dance", "f z9", "99", "100001", "names", "help", "look", "notebook"))
+  expect session.play.bill == 0 and not reply.is_last and not reply.text.contains("5,002")
+}
+
+test "only the right guess, giving up and quitting end the case" {
+  var session = sample()
+  expect not session.respond("5003").is_last
+  expect session.respond(each("5002", "give up", "quit")).is_last
+}
