@@ -91,3 +91,18 @@ pub fn Notebook.factor_of(self, cell: Cell) -> Int? {
 
   none
 }
+
+// How far the cell's number is above the center's, if the suspects agree about that.
+pub fn Notebook.offset_of(self, cell: Cell) -> Int? {
+  claim if result is some(offset) {
+    every suspect in @suspects { suspect.number_in(cell) == suspect.number + offset }
+  }
+
+  @agreed(suspect => suspect.number_in(cell) - suspect.number)
+}
+
+// Returns the value that `f` has for every suspect, or none if they differ.
+pub inline fn Notebook.agreed(self, f: fn(Position) -> Int) -> Int? {
+  value = f(try @suspects.first())
+  if @suspects.all(suspect => f(suspect) == value) { value } else { none }
+}

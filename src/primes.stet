@@ -31,6 +31,8 @@ proof fn has_small_partner(n: Int, root: Int, factor: Int) {
   claim if n % factor == 0 { 2 <= n / factor <= root and n % (n / factor) == 0 }
 }
 
+pub type Prime = Int where it >= 2 and smallest_factor(it) == it
+
 // Says which numbers are prime, for searches that would be too slow if they divided each time.
 pub type Table { pub readonly flags: List<Bool> }
   claim every n in 0..@flags.size { @flags[n] == is_prime(n) }

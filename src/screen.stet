@@ -1,5 +1,6 @@
 // Everything that the player reads, as text. Nothing here prints.
 import ./clues { Clue, Test }
+import ./explain { term }
 import ./game { Game }
 import ./hints
 import ./levels { Level }
@@ -93,11 +94,6 @@ pub fn help() -> Text {
     """
 }
 
-// The center is N wherever the game speaks of its number.
-fn term(cell: Cell) -> Text {
-  if cell == center { "N" } else { cell_name(cell) }
-}
-
 pub fn clue_text(clue: Clue) -> Text {
   match clue {
     :answered(:factor(cell), factor) => "{term(cell)}'s smallest factor is {factor.with_commas()}"
@@ -159,7 +155,7 @@ fn evidence(notes: Notebook) -> Text {
 }
 
 pub fn notebook_page(play: Game) -> Text {
-  var sections: List<Text> = [evidence(play.notebook)]
+  var sections: List<Text> = [evidence(play.notebook), explain.reasons(play.notebook)]
   if play.has_names { sections.push(names(play.notebook)) }
   sections.join("\n\n")
 }

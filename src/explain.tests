@@ -1,0 +1,40 @@
+// The window used here is drawn in remainders.tests.
+import ./clues { Test }
+import ./window { Position }
+
+fn notes_after(tests: [Test]) -> Notebook {
+  truth = Position { number: 5002, facing: :east }
+  var notes = Notebook(:normal, truth.marks())
+  for test in tests { notes.record(:answered(test, test.answer_at(truth))) }
+  notes
+}
+
+test "a factor waits for its cell's distance" {
+  expect reasons(notes_after([:factor(1)])) == """
+    REMAINDERS
+      Divided by 2, N leaves 0.
+          Not 1: B1's smallest factor is 3, and B1 - N leaves 1 in every position left.
+      Divided by 3, N's remainder is still open.
+          B1 is a multiple of 3, but how far is it from N?
+    """
+}
+
+test "gives a reason for each remainder that it fixes or rules out" {
+  expect reasons(notes_after([:difference(0, center), :factor(1), :factor(5)])) == """
+    REMAINDERS
+      Divided by 2, N leaves 0.
+          Not 1: B1's smallest factor is 3, and B1 = N - 277.
+      Divided by 3, N leaves 1.
+          B1 is a multiple of 3, and B1 = N - 277.
+      Divided by 5, N leaves 0, 2 or 3.
+          Not 4: A2's smallest factor is 61, and A2 = N - 549.
+          Not 1: A4 is prime, and A4 = N - 551.
+      Divided by 7, N leaves 0, 2 or 4.
+          Not 3: A2's smallest factor is 61, and A2 = N - 549.
+          Not 6: C2 is prime, and C2 = N + 1.
+          Not 5: A4 is prime, and A4 = N - 551.
+          Not 1: B5 is prime, and B5 = N - 281.
+      Divided by 61, N leaves 0.
+          A2 is a multiple of 61, and A2 = N - 549.
+    """
+}

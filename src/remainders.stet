@@ -1,0 +1,103 @@
+// What the evidence says about the center's remainders.
+//
+// A cell that's a multiple of p fixes the center's remainder by p, and one that isn't rules a
+// remainder out. Either takes knowing how far the cell is from the center, up to a multiple of p.
+import ./notebook { Notebook }
+import ./primes { Prime, is_prime, is_smallest_factor }
+import ./window { Cell, Position, shows }
+
+// These get a row even if they never turn up as a factor. They're below every number in a window,
+// so none of them divides a marked cell.
+const largest_small_prime = 7
+
+// The cell is a multiple of the row's divisor exactly when the center leaves this remainder.
+pub data Link { cell: Cell, remainder: Int }
+
+pub data Row {
+  divisor: Prime,
+  multiple: Link?,
+  non_multiples: List<Link>,  // one for each remainder that's ruled out
+}
+
+pub fn Row.allows(self, number: Int) -> Bool {
+  left = number % @divisor
+  (@multiple is none or @multiple?.remainder == left)
+    and @non_multiples.all(link => link.remainder != left)
+}
+
+// The remainders that are still possible, in order.
+pub fn Row.options(self) -> List<Int> {
+  claim every number: Size {
+    if @allows(number) { result.has(number % @divisor) }
+  }
+
+  if @multiple is some(link) { return [link.remainder] }
+  var options = List<Int>()
+  for left in 0..@divisor {
+    invariant every done in 0..left {
+      options.has(done) or any link in @non_multiples { link.remainder == done }
+    }
+
+    if @non_multiples.all(link => link.remainder != left) { options.push(left) }
+  }
+
+  options
+}
+
+// The remainder that the center would leave if this cell were a multiple of the divisor.
+fn remainder_for_multiple(position: Position, cell: Cell, divisor: Prime) -> Int {
+  claim (position.number_in(cell) % divisor == 0) == (position.number % divisor == result)
+
+  (position.number - position.number_in(cell)).floor_mod(divisor)
+}
+
+fn link_to(notes: Notebook, cell: Cell, divisor: Prime) -> Link? {
+  claim if result is some(link) {
+    link.cell == cell and every suspect in notes.suspects {
+      (suspect.number_in(cell) % divisor == 0) == (suspect.number % divisor == link.remainder)
+    }
+  }
+
+  remainder = try notes.agreed(suspect => remainder_for_multiple(suspect, cell, divisor))
+  Link { cell, remainder }
+}
+
+// Whether the cell is a multiple of the divisor, if its mark or its bought factor says.
+fn is_multiple(notes: Notebook, cell: Cell, divisor: Prime) -> Bool? {
+  claim if result is some(answer) {
+    every suspect in notes.suspects { (suspect.number_in(cell) % divisor == 0) == answer }
+  }
+
+  if notes.marks[cell] and divisor <= largest_small_prime { return false }
+  factor = try notes.factor_of(cell)
+  if divisor > factor { none } else { divisor == factor }
+}
+
+fn row_for(notes: Notebook, divisor: Prime) -> Row {
+  claim result.divisor == divisor
+  claim every suspect in notes.suspects { result.allows(suspect.number) }
+
+  var non_multiples = List<Link>()
+  for cell in 0..window.cell_count {
+    divides = is_multiple(notes, cell, divisor) else continue
+    link = link_to(notes, cell, divisor) else continue
+    if divides { return Row { divisor, multiple: link, non_multiples: [] } }
+    if non_multiples.all(each => each.remainder != link.remainder) { non_multiples.push(link) }
+  }
+
+  Row { divisor, multiple: none, non_multiples }
+}
+
+// One row for each small prime and each factor that has been bought, in order.
+pub fn rows(notes: Notebook) -> List<Row> {
+  claim every row in result {
+    every suspect in notes.suspects { row.allows(suspect.number) }
+  }
+
+  var divisors: List<Int> = [2, 3, 5, largest_small_prime]
+  for cell in 0..window.cell_count {
+    if notes.factor_of(cell) is some(factor) { divisors.push_unique(factor) }
+  }
+
+  divisors.sorted().map(divisor => row_for(notes, divisor))
+}

@@ -1,0 +1,43 @@
+// The window around 5,002, with east at the top:
+//
+//   4454  4725  5004  5291  5586
+//   4453  4724  5003# 5290  5585
+//   4452  4723# 5002  5289  5584
+//   4451# 4722  5001  5288  5583
+//   4450  4721# 5000  5287  5582
+import ./clues { Test }
+
+const truth = Position { number: 5002, facing: :east }
+
+fn notes_after(tests: [Test]) -> Notebook {
+  var notes = Notebook(:normal, truth.marks())
+  for test in tests { notes.record(:answered(test, test.answer_at(truth))) }
+  notes
+}
+
+test "the marks alone say whether the center is even" {
+  expect row_for(notes_after([]), 2).options() == [0]
+}
+
+test "a factor fixes a remainder only once its cell's offset is known" {
+  expect row_for(notes_after([:factor(1)]), 5).options().size > 1
+  expect row_for(notes_after([:factor(3)]), 11).multiple is none
+  expect row_for(notes_after([:factor(3), :difference(3, 12)]), 11).options() == [8]
+}
+
+test "each prime and each larger smallest factor rules out a remainder" {
+  // The primes are N + 1, N - 279, N - 551 and N - 281, and A2 is N - 549.
+  expect row_for(notes_after([:difference(0, 12)]), 7).options() == [0, 2, 3, 4]
+  expect row_for(notes_after([:difference(0, 12), :factor(5)]), 7).options() == [0, 2, 4]
+}
+
+test "a smallest factor says nothing of larger primes" {
+  // B1 is 4,725, which 5 and 7 divide as well as 3.
+  expect rows(notes_after([:difference(0, 12), :factor(1)])).all(row => row.allows(5002))
+}
+
+test "each bought factor gets one row" {
+  expect rows(notes_after([:factor(5), :factor(3), :factor(1), :factor(13)]))
+      .map(row => Int(row.divisor))
+    == [2, 3, 5, 7, 11, 61]
+}
