@@ -2,6 +2,7 @@
 //
 // A cell that's a multiple of p fixes the center's remainder by p, and one that isn't rules a
 // remainder out. Either takes knowing how far the cell is from the center, up to a multiple of p.
+import ./congruence { Congruence, holds }
 import ./notebook { Notebook }
 import ./primes { Prime, is_prime, is_smallest_factor }
 import ./window { Cell, Position, shows }
@@ -100,4 +101,20 @@ pub fn rows(notes: Notebook) -> List<Row> {
   }
 
   divisors.sorted().map(divisor => row_for(notes, divisor))
+}
+
+// Combines the rows that leave only one remainder. It stops once the modulus is beyond the level,
+// since the remainder is then the number itself.
+pub fn combined(notes: Notebook) -> Congruence {
+  claim every suspect in notes.suspects { holds(result, suspect.number) }
+
+  var known = Congruence { remainder: 0, modulus: 1 }
+  for row in rows(notes) {
+    invariant every suspect in notes.suspects { holds(known, suspect.number) }
+
+    if known.modulus > notes.level.last { break }
+    if row.options() is [remainder] { known = known.combined(remainder, row.divisor) }
+  }
+
+  known
 }

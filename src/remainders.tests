@@ -41,3 +41,10 @@ test "each bought factor gets one row" {
       .map(row => Int(row.divisor))
     == [2, 3, 5, 7, 11, 61]
 }
+
+test "combines the remainders that are settled" {
+  expect combined(notes_after([])) == Congruence { remainder: 0, modulus: 2 }
+  expect combined(notes_after([:difference(0, 12), :factor(1), :factor(3)]))
+    == Congruence { remainder: 52, modulus: 66 }
+  expect combined(notes_after([:factor(7)])).remainder == 5002
+}
