@@ -1,6 +1,7 @@
 // Puts the notebook's reasoning into words.
-import ./notebook { Notebook }
+import ./notebook { Notebook, Stretch }
 import ./remainders { Link, Row }
+import ./spiral
 import ./window { Cell, cell_name, center }
 
 // The center is N wherever the game speaks of its number.
@@ -75,4 +76,38 @@ fn row_lines(notes: Notebook, row: Row) -> List<Text> {
 pub fn reasons(notes: Notebook) -> Text {
   lines = remainders.rows(notes).flat_map(row => row_lines(notes, row))
   "REMAINDERS\n" + lines.map(line => "  {line}").join("\n")
+}
+
+fn whereabouts(stretch: Stretch) -> Text {
+  range = "from {stretch.first.with_commas()} to {stretch.last.with_commas()}"
+  side = spiral.side_of(stretch.first)
+  if stretch.last > side.last { return "N is somewhere {range}." }
+  "N is on the {side.compass.name} side of lap {side.lap}, {range}."
+}
+
+fn ruled_out(notes: Notebook, stretch: Stretch) -> Text {
+  rows = remainders.rows(notes)
+  var passing = 0
+  for number in stretch.first..=stretch.last {
+    if rows.all(row => row.allows(number)) { passing += 1 }
+  }
+
+  size = stretch.last - stretch.first + 1
+  "Of those {size.with_commas()} numbers, the remainders alone rule out all but {passing.with_commas()}."
+}
+
+// Where N is, and its combined remainder. Within one side, this also gives the first number's
+// remainder, so that the player can count on from there without a long division.
+pub fn conclusion(notes: Notebook) -> Text {
+  stretch = notes.stretch()
+  known = remainders.combined(notes)
+  var together =
+    "Divided by {known.modulus.with_commas()}, N leaves {known.remainder.with_commas()}"
+  if stretch.last <= spiral.side_of(stretch.first).last and known.modulus <= stretch.first {
+    together.add(
+      ", and {stretch.first.with_commas()} leaves {(stretch.first % known.modulus).with_commas()}"
+    )
+  }
+
+  "  {whereabouts(stretch)}\n  {together}.\n  {ruled_out(notes, stretch)}"
 }

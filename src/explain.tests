@@ -38,3 +38,12 @@ test "gives a reason for each remainder that it fixes or rules out" {
           A2 is a multiple of 61, and A2 = N - 549.
     """
 }
+
+test "concludes with enough to work the number out" {
+  // 4,972 + (52 - 22) is 5,002.
+  expect conclusion(notes_after([:difference(0, center), :factor(1), :factor(3)])).lines() == [
+    "  N is on the south side of lap 35, from 4,972 to 5,041.",
+    "  Divided by 66, N leaves 52, and 4,972 leaves 22.",
+    "  Of those 70 numbers, the remainders alone rule out all but 1.",
+  ]
+}

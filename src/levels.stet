@@ -1,5 +1,6 @@
 // Where on the spiral a player can be lost.
-import ./window { Center, Facing, Position }
+import ./spiral { Compass }
+import ./window { Center, Position }
 
 // A case starts with at least `crowd` positions that show the same marks.
 pub table Level | last: Center | may_turn: Bool | crowd: Int {
@@ -12,8 +13,8 @@ pub spec fn allows(level: Level, position: Position) -> Bool {
   position.number <= level.last and (level.may_turn or position.facing == :north)
 }
 
-pub fn Level.facings(self) -> List<Facing> {
-  claim every facing: Facing { result.has(facing) == (@may_turn or facing == :north) }
+pub fn Level.facings(self) -> List<Compass> {
+  claim every facing: Compass { result.has(facing) == (@may_turn or facing == :north) }
 
   if @may_turn { [:north, :east, :south, :west] } else { [:north] }
 }

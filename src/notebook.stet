@@ -2,6 +2,7 @@
 import ./clues { Clue, Test }
 import ./levels { Level, allows }
 import ./primes
+import ./spiral
 import ./window { Cell, Marks, Position, shows }
 
 // A clue, with how many positions were possible before it and after it.
@@ -105,4 +106,20 @@ pub fn Notebook.offset_of(self, cell: Cell) -> Int? {
 pub inline fn Notebook.agreed(self, f: fn(Position) -> Int) -> Int? {
   value = f(try @suspects.first())
   if @suspects.all(suspect => f(suspect) == value) { value } else { none }
+}
+
+// A run of numbers, with both ends included.
+pub data Stretch { first: Int, last: Int }
+
+// The stretch that holds every suspect. It's made of whole sides of the spiral, so that it still
+// leaves something to work out when there's only one suspect.
+pub fn Notebook.stretch(self) -> Stretch {
+  claim every suspect in @suspects { result.first <= suspect.number <= result.last }
+
+  lowest = @suspects.min_by(suspect => suspect.number) else panic("the truth is a suspect")
+  highest = @suspects.max_by(suspect => suspect.number) else panic("the truth is a suspect")
+  Stretch {
+    first: max(spiral.side_of(lowest.number).first, window.first_center),
+    last: min(spiral.side_of(highest.number).last, @level.last),
+  }
 }

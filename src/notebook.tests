@@ -1,7 +1,8 @@
 // The positions and counts here come from a separate program that walks the spiral and sieves it.
-import ./window { Center, Facing }
+import ./spiral { Compass }
+import ./window { Center }
 
-fn notebook_at(level: Level, number: Center, facing: Facing) -> Notebook {
+fn notebook_at(level: Level, number: Center, facing: Compass) -> Notebook {
   Notebook(level, Position { number, facing }.marks())
 }
 

@@ -65,7 +65,8 @@ pub fn briefing(notes: Notebook, seed: u64, par: Int) -> Text {
     {scrap(notes)}
 
     It matches {positions(notes.suspects.size)}. Which is yours?
-    Try: factor B2, diff B2 C3, notebook, hint, guess 4321, or help.
+    Buy a clue with factor B2 ({coins(clues.factor_price)}, but {clues.prime_factor_price} for a #) or diff B2 C3 ({coins(clues.difference_price)}).
+    Or type notebook, hint, guess NUMBER or help.
     """
 }
 
@@ -110,7 +111,10 @@ fn command_for(test: Test) -> Text {
 }
 
 pub fn hint(notes: Notebook, suggestion: Test?) -> Text {
-  test = suggestion else return "Only one number fits, so there is nothing left to separate."
+  test = suggestion else return """
+    Only one number fits, so there is nothing left to separate. Work it out from the
+    notebook, where each new factor adds a remainder, or pay {coins(game.names_price)} for the names.
+    """
   sizes = hints.group_sizes(test, notes.suspects)
   largest = sizes.max() else panic("a suggested test has two answers")
   """
@@ -123,14 +127,18 @@ pub fn names(notes: Notebook) -> Text {
   "Still possible: {notes.suspects.map(suspect => suspect.number.with_commas()).join("  ")}"
 }
 
-// What the latest clue did. `before` is how many positions there were without it.
-pub fn progress(notes: Notebook, before: Int) -> Text {
-  left = notes.suspects.size
-  if left == before {
-    return "That rules out no position, so you still have {left.with_commas()}."
+// What the latest clue did, with the notebook's conclusion if that has changed.
+pub fn progress(before: Notebook, after: Notebook) -> Text {
+  left = after.suspects.size
+  gone = before.suspects.size - left
+  tally = if gone == 0 {
+    "That rules out no position, so you still have {left.with_commas()}."
+  } else {
+    "That rules out {positions(gone)}, and leaves {left.with_commas()}."
   }
 
-  "That rules out {positions(before - left)}, and leaves {left.with_commas()}."
+  conclusion = explain.conclusion(after)
+  if conclusion == explain.conclusion(before) { tally } else { "{tally}\n{conclusion}" }
 }
 
 fn evidence_row(what: Str, ruled_out: Str, left: Str) -> Text {
@@ -155,7 +163,11 @@ fn evidence(notes: Notebook) -> Text {
 }
 
 pub fn notebook_page(play: Game) -> Text {
-  var sections: List<Text> = [evidence(play.notebook), explain.reasons(play.notebook)]
+  var sections: List<Text> = [
+    evidence(play.notebook),
+    explain.reasons(play.notebook),
+    "ALL TOGETHER\n{explain.conclusion(play.notebook)}",
+  ]
   if play.has_names { sections.push(names(play.notebook)) }
   sections.join("\n\n")
 }

@@ -41,11 +41,10 @@ fn Session.carry_out(edit self, command: Command) -> Reply {
 }
 
 fn Session.buy(edit self, test: Test) -> Text {
-  is_repeat = @play.notebook.has_answer(test)
-  before = @play.notebook.suspects.size
+  before = @play.notebook
   answer = screen.clue_text(:answered(test, @play.buy(test)))
-  if is_repeat { return "{answer}. You knew that already, so it's free." }
-  "{answer}. {screen.progress(@play.notebook, before)}"
+  if before.has_answer(test) { return "{answer}. You knew that already, so it's free." }
+  "{answer}. {screen.progress(before, @play.notebook)}"
 }
 
 fn Session.guess(edit self, number: Int) -> Reply {

@@ -9,6 +9,9 @@ test "a test's reply has its answer, what it ruled out and the bill" {
   var session = sample()
   expect session.respond("factor b1").text == """
     B1's smallest factor is 3. That rules out 15 positions, and leaves 46.
+      N is somewhere from 226 to 98,597.
+      Divided by 2, N leaves 0.
+      Of those 98,372 numbers, the remainders alone rule out all but 49,186.
     [Paid 1 coin. Spent 1, par {session.par}.]
     """
   expect session.respond("f b1").text

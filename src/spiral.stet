@@ -66,3 +66,20 @@ pub proof fn counts_along_the_spiral(from: Point, to: Point) {
   claim number_at(Point { x: 0, y: 0 }) == 1
   claim number_at(to) == number_at(from) + 1
 }
+
+// In the order in which a lap passes them.
+pub type Compass = east | north | west | south
+
+// One straight quarter of a lap, which ends at a corner.
+pub data Side { lap: Int, compass: Compass, first: Int, last: Int }
+
+pub fn side_of(number: Number) -> Side {
+  require number > 1
+  claim result.first <= number <= result.last
+
+  lap = lap_of(number)
+  length = 2 * lap
+  quarter = (number - lap_end(lap - 1) - 1) / length
+  first = lap_end(lap - 1) + 1 + quarter * length
+  Side { lap, compass: Compass.all[quarter], first, last: first + length - 1 }
+}

@@ -15,3 +15,10 @@ test "agrees with a walk along the whole spiral" {
     legs += 1
   }
 }
+
+test "a lap has four sides, each ending at a corner" {
+  expect side_of(each(10, 13)) == Side { lap: 2, compass: :east, first: 10, last: 13 }
+  expect side_of(each(14, 17)) == Side { lap: 2, compass: :north, first: 14, last: 17 }
+  expect side_of(each(18, 21)) == Side { lap: 2, compass: :west, first: 18, last: 21 }
+  expect side_of(each(22, 25)) == Side { lap: 2, compass: :south, first: 22, last: 25 }
+}

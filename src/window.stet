@@ -1,6 +1,6 @@
 // The 5 by 5 window that the player sees, and which numbers lie under it.
 import ./primes { is_prime }
-import ./spiral { Point }
+import ./spiral { Compass, Point }
 
 pub const width = 5
 pub const cell_count = width * width
@@ -18,10 +18,8 @@ pub type Center = Int where first_center <= it <= spiral.last_number
 // A window reaches two laps beyond its center.
 pub fn highest_in_sight(number: Center) -> Size { spiral.lap_end(spiral.lap_of(number) + 2) }
 
-// The side of the spiral that is at the top of the window.
-pub type Facing = north | east | south | west
-
-pub data Position { number: Center, facing: Facing }
+// `facing` is the direction that's at the top of the window.
+pub data Position { number: Center, facing: Compass }
 
 // For each cell, whether it's prime.
 pub type Marks = [Bool; cell_count]
