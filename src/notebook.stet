@@ -3,7 +3,7 @@ import ./clues { Clue, Test }
 import ./levels { Level, allows }
 import ./primes
 import ./spiral
-import ./window { Cell, Marks, Position, shows }
+import ./window { Cell, Center, Marks, Position, shows }
 
 // A clue, with how many positions were possible before it and after it.
 pub data Entry { clue: Clue, before: Size, after: Size }
@@ -122,4 +122,20 @@ pub fn Notebook.stretch(self) -> Stretch {
     first: max(spiral.side_of(lowest.number).first, window.first_center),
     last: min(spiral.side_of(highest.number).last, @level.last),
   }
+}
+
+// The first piece of evidence that rules a number out.
+pub type Objection = marks | clue(Clue)
+
+// Returns none if the number is still possible.
+pub fn Notebook.objection_to(self, number: Center) -> Objection? {
+  var left = @level.facings().map(facing => Position { number, facing })
+  left.retain(position => position.marks() == @marks)
+  if left.is_empty() { return :marks }
+  for entry in @entries {
+    left.retain(position => entry.clue.fits(position))
+    if left.is_empty() { return :clue(entry.clue) }
+  }
+
+  none
 }

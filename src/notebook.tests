@@ -31,3 +31,12 @@ test "finds a player at either end of each level" {
   facing = level.facings().last() else panic("a level has a facing")
   expect notebook_at(level, number, facing).suspects.has(Position { number, facing })
 }
+
+test "objects to exactly the numbers that aren't suspects" {
+  var notebook = notebook_at(:normal, 5002, :east)
+  notebook.record(:answered(:factor(1), 3))
+  for number in window.first_center..10_000 {
+    is_suspect = notebook.suspects.any(suspect => suspect.number == number)
+    expect (notebook.objection_to(number) is none) == is_suspect
+  }
+}

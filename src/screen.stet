@@ -6,7 +6,7 @@ import ./hints
 import ./levels { Level }
 import ./notebook { Entry, Notebook }
 import ./spiral { Point }
-import ./window { Cell, cell_name, center }
+import ./window { Cell, Center, cell_name, center }
 
 pub fn coins(count: Int) -> Text { count.with_noun("coin", "coins") }
 
@@ -139,6 +139,17 @@ pub fn progress(before: Notebook, after: Notebook) -> Text {
 
   conclusion = explain.conclusion(after)
   if conclusion == explain.conclusion(before) { tally } else { "{tally}\n{conclusion}" }
+}
+
+// Says whether the player could have known better. `notes` is from before the guess.
+pub fn wrong_guess(notes: Notebook, number: Center) -> Text {
+  why = match notes.objection_to(number) {
+    none => "It did fit the evidence, so that was just bad luck."
+    some(:marks) => "The primes around it don't match your scrap."
+    some(:clue(clue)) => "It doesn't fit this clue: {clue_text(clue)}."
+  }
+
+  "{clue_text(:wrong_guess(number))}. {why}"
 }
 
 fn evidence_row(what: Str, ruled_out: Str, left: Str) -> Text {

@@ -53,11 +53,16 @@ fn Session.guess(edit self, number: Int) -> Reply {
     return Reply { text: "N is a number from {screen.range(level)}. There's no charge for that." }
   }
 
+  if @play.has_guessed(number) {
+    return Reply { text: "N is not {number.with_commas()}. You tried that already, so it's free." }
+  }
+
+  before = @play.notebook
   if @play.guess(number) {
     return Reply { text: "Found! N is {number.with_commas()}.", is_last: true }
   }
 
-  Reply { text: "{screen.clue_text(:wrong_guess(number))}." }
+  Reply { text: screen.wrong_guess(before, number) }
 }
 
 fn Session.names(edit self) -> Text {

@@ -43,3 +43,14 @@ test "only the right guess, giving up and quitting end the case" {
   expect not session.respond("5003").is_last
   expect session.respond(each("5002", "give up", "quit")).is_last
 }
+
+test "a wrong guess is told what, if anything, had ruled it out" {
+  var session = sample()
+  expect session.respond("5003").text.starts_with("N is not 5,003. The primes around it don't")
+  expect session.respond("5003").text == "N is not 5,003. You tried that already, so it's free."
+  expect session.respond("2800").text.starts_with("N is not 2,800. It did fit the evidence")
+
+  session = sample()
+  _ = session.respond("diff a1")
+  expect session.respond("2800").text.contains("It doesn't fit this clue: A1 - N = -548.")
+}
