@@ -1,5 +1,4 @@
-// One case: the hidden position, the player's notebook and the bill. Only this module can read the
-// position.
+// One case: the hidden position, the player's notebook and the bill.
 import ./clues { Test }
 import ./hints { is_one_number, separates }
 import ./levels { Level, allows }

@@ -5,8 +5,9 @@ import ./game { Game }
 import ./hints
 import ./levels { Level }
 import ./notebook { Entry, Notebook }
+import ./primes
 import ./spiral { Point }
-import ./window { Cell, Center, cell_name, center }
+import ./window { Cell, Center, Position, Steps, cell_name, center }
 
 pub fn coins(count: Int) -> Text { count.with_noun("coin", "coins") }
 
@@ -64,7 +65,8 @@ pub fn briefing(notes: Notebook, seed: u64, par: Int) -> Text {
 
     {scrap(notes)}
 
-    It matches {positions(notes.suspects.size)}. Which is yours?
+    The cells beside a # are even, and so on across the scrap, like a checkerboard.
+    The scrap matches {positions(notes.suspects.size)}. Which is yours?
     Buy a clue with factor B2 ({coins(clues.factor_price)}, but {clues.prime_factor_price} for a #) or diff B2 C3 ({coins(clues.difference_price)}).
     Or type notebook, hint, guess NUMBER or help.
     """
@@ -89,7 +91,6 @@ pub fn help() -> Text {
       give up, quit      with the answer, or without
 
     f, d, g, n and l are short for factor, diff, guess, notebook and look.
-    The cells of one checkerboard color are all even, and never worth a coin.
     Par is the price of the tests that the hints would suggest, plus the names.
     To beat it, work N out from the notebook's remainders.
     """
@@ -181,4 +182,44 @@ pub fn notebook_page(play: Game) -> Text {
   ]
   if play.has_names { sections.push(names(play.notebook)) }
   sections.join("\n\n")
+}
+
+fn map_symbol(truth: Position, right: Steps, up: Steps) -> Str {
+  if right == 0 and up == 0 { return "@" }
+  number = spiral.number_at(truth.point_at(right, up))
+  if number > 1 and primes.smallest_factor(number) == number { return "#" }
+  if max(right.abs(), up.abs()) <= window.reach { "." } else { " " }
+}
+
+// The primes around the scrap, far enough out for their diagonal streaks to show.
+fn surroundings(truth: Position) -> Text {
+  var rows = List<Text>()
+  for up in reverse -9..=9 {
+    var row = " "
+    for right in -19..=19 { row.add(" {map_symbol(truth, right, up)}") }
+    rows.push(row.trim_end())
+  }
+
+  rows.join("\n")
+}
+
+pub fn reveal_position(truth: Position) -> Text {
+  marks = truth.marks()
+  numbers = grid(cell => "{if marks[cell] { "#" } else { "" }}{truth.number_in(cell)}")
+  """
+    You were at the @, with {truth.facing.name} at the top:
+
+    {surroundings(truth)}
+
+    {numbers}
+    """
+}
+
+pub fn rating(bill: Int, par: Int) -> Text {
+  if bill < par {
+    return "*** Master detective: {coins(bill)}, {par - bill} under par."
+  }
+
+  if bill == par { return "** Inspector: {coins(bill)}, exactly par." }
+  "* Constable: {coins(bill)}, {bill - par} over par."
 }

@@ -35,7 +35,7 @@ fn Session.carry_out(edit self, command: Command) -> Reply {
     :notebook => Reply { text: screen.notebook_page(@play) }
     :look => Reply { text: screen.scrap(@play.notebook) }
     :help => Reply { text: screen.help() }
-    :give_up => Reply { text: "N was {@play.solution().number.with_commas()}.", is_last: true }
+    :give_up => @close("N was {@play.solution().number.with_commas()}.")
     :quit => Reply { text: "The case stays open.", is_last: true }
   }
 }
@@ -59,7 +59,7 @@ fn Session.guess(edit self, number: Int) -> Reply {
 
   before = @play.notebook
   if @play.guess(number) {
-    return Reply { text: "Found! N is {number.with_commas()}.", is_last: true }
+    return @close("Found! N is {number.with_commas()}.\n{screen.rating(@play.bill, @par)}")
   }
 
   Reply { text: screen.wrong_guess(before, number) }
@@ -68,4 +68,9 @@ fn Session.guess(edit self, number: Int) -> Reply {
 fn Session.names(edit self) -> Text {
   if @play.buy_names() { return screen.names(@play.notebook) }
   "There are too many to name. Narrow them down to {game.max_names} first."
+}
+
+// The verdict comes last, so that the picture doesn't push it off the screen.
+fn Session.close(self, verdict: Str) -> Reply {
+  Reply { text: "{screen.reveal_position(@play.solution())}\n\n{verdict}", is_last: true }
 }

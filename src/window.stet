@@ -2,7 +2,8 @@
 import ./primes { is_prime }
 import ./spiral { Compass, Point }
 
-pub const width = 5
+pub const reach = 2  // from the center to an edge
+pub const width = 2 * reach + 1
 pub const cell_count = width * width
 
 // Cells are counted in reading order, and named A1 to E5, with a letter for the column.
@@ -15,8 +16,7 @@ pub fn cell_name(cell: Cell) -> Text { "{Char("ABCDE"[cell % width])}{cell / wid
 pub const first_center = 100
 pub type Center = Int where first_center <= it <= spiral.last_number
 
-// A window reaches two laps beyond its center.
-pub fn highest_in_sight(number: Center) -> Size { spiral.lap_end(spiral.lap_of(number) + 2) }
+pub fn highest_in_sight(number: Center) -> Size { spiral.lap_end(spiral.lap_of(number) + reach) }
 
 // `facing` is the direction that's at the top of the window.
 pub data Position { number: Center, facing: Compass }
@@ -24,12 +24,13 @@ pub data Position { number: Center, facing: Compass }
 // For each cell, whether it's prime.
 pub type Marks = [Bool; cell_count]
 
-pub fn Position.point_under(self, cell: Cell) -> Point {
-  claim (result.lap() - spiral.lap_of(@number)).abs() <= 2
+// A distance from the center, as the player sees it.
+pub type Steps = Int where -100 <= it <= 100
+
+pub fn Position.point_at(self, right: Steps, up: Steps) -> Point {
+  claim (result.lap() - spiral.lap_of(@number)).abs() <= max(right.abs(), up.abs())
 
   Point { x, y } = spiral.locate(@number)
-  right = cell % width - 2
-  up = 2 - cell / width
   match @facing {
     :north => Point { x: x + right, y: y + up }
     :east => Point { x: x + up, y: y - right }
@@ -42,7 +43,7 @@ pub fn Position.number_in(self, cell: Cell) -> Int {
   claim 25 < result <= highest_in_sight(@number)
   claim if cell == center { result == @number }
 
-  spiral.number_at(@point_under(cell))
+  spiral.number_at(@point_at(cell % width - reach, reach - cell / width))
 }
 
 pub spec fn shows(position: Position, marks: Marks) -> Bool {
