@@ -1,4 +1,4 @@
-import ./window { Position }
+import ./window { Cell, Position, cell_name }
 
 // 61 positions look like this one.
 fn sample() -> Session {
@@ -53,4 +53,37 @@ test "a wrong guess is told what, if anything, had ruled it out" {
   session = sample()
   _ = session.respond("diff a1")
   expect session.respond("2800").text.contains("It doesn't fit this clue: A1 - N = -548.")
+}
+
+type Move = factor(Cell) | diff(Cell, Cell) | guess(u16) | hint | names | notebook | look
+
+fn Move.line(self) -> Text {
+  match self {
+    :factor(cell) => "factor {cell_name(cell)}"
+    :diff(a, b) => "diff {cell_name(a)} {cell_name(b)}"
+    :guess(number) => "guess {number}"
+    :hint => "hint"
+    :names => "names"
+    :notebook => "notebook"
+    :look => "look"
+  }
+}
+
+test "after any moves, repeating the purchases is free and the true number wins" (
+  seed: u64,
+  moves: List<Move>,
+) {
+  set_time_limit(120s)
+  var session = Session(dealer.deal(:easy, seed))
+  for move in moves {
+    if session.respond(move.line()).is_last { return }
+  }
+
+  bill = session.play.bill
+  for move in moves {
+    if move is :factor(_) | :diff(_, _) | :guess(_) { _ = session.respond(move.line()) }
+  }
+
+  expect session.play.bill == bill
+  expect session.respond("{session.play.solution().number}").text.contains("Found!")
 }

@@ -46,10 +46,11 @@ PRIME_POINTS = {POINTS[n] for n in range(2, SIZE + 1) if FACTORS[n] == n}
 def look_alikes(level, marks):
     """Returns each matching window, as a dict from a cell's name to its number."""
     last, facings = LEVELS[level]
+    in_sight = [POINTS[n] for n in range(2, min(2 * last, SIZE)) if FACTORS[n] == n]
     found = []
     for offsets in TURNS[:facings]:
         mark_x, mark_y = offsets[marks.index(True)]
-        for prime_x, prime_y in PRIME_POINTS:
+        for prime_x, prime_y in in_sight:
             x, y = prime_x - mark_x, prime_y - mark_y
             if 100 <= NUMBERS.get((x, y), 0) <= last and all(
                 ((x + dx, y + dy) in PRIME_POINTS) == mark for (dx, dy), mark in zip(offsets, marks)
