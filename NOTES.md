@@ -18,3 +18,17 @@
    suggest as long as two different numbers are possible.
 6. I win exactly when I name the number at the center.
 7. I pay only the listed price, and never twice for the same answer.
+
+## Other rules
+- The spiral has 2 to the east of 1, and winds counterclockwise. Lap k ends with (2k + 1)².
+- N is at least 100, so the number 1, which has no smallest factor, is never in the window.
+- A dealt window has three or four primes, and doesn't look the same upside down. At least 8
+  positions match it on easy, 100 on normal and 500 on hard.
+- Coins never run out. Finishing under par earns three stars, at par two, and over par one.
+- Repeating a test, a reversed difference, a hint, a wrong guess or the names is free. So are a
+  mistyped line, a guess outside the level's range, and a hint when there's no test to suggest.
+- A test that's new is charged for even if it rules nothing out, since it can still add a remainder.
+- A wrong guess rules that number out, and is told which evidence, if any, had already done so.
+- Once the names are bought, the notebook keeps showing them.
+- A win or giving up reveals the position. Quitting or the end of input doesn't. All exit with 0.
+- Commands may be in either case, N can stand for C3, and a bare number is a guess.
