@@ -59,7 +59,7 @@ So N is 57 - 6 past 4,626, and `guess 4677` wins, at 4 under par.
 ## What's only tested
 - That a window's other cells are the center's neighbors, turned and never mirrored.
 - That the notebook finds the remainders that it should, and that a hint is good value.
-- Recognizing repeats, dealing, par, reading commands and all of the printed text.
+- The price list, recognizing repeats, dealing, par, reading commands and all of the printed text.
 - That play never crashes. Indexes and overflow are checked as the program runs, and so is the
   primality of each divisor in the notebook.
 

@@ -43,10 +43,9 @@ proof fn solution_is_unique(number: Int, modulus: Int, prime: Int, steps: Int) {
   spec found = number % modulus + steps * modulus
   spec gap = number / modulus - steps
   if found % prime == number % prime {
+    // The two differ by gap times the modulus, and by a multiple of the prime, so it divides gap.
     prove gap * modulus == (number / prime - found / prime) * prime
     prime_divides_a_factor(prime, gap, modulus, number / prime - found / prime)
-    prove number == gap / prime * (modulus * prime) + found
-    division_is_unique(number, modulus * prime, gap / prime, found)
   }
 }
 
@@ -59,7 +58,7 @@ proof fn prime_divides_a_factor(prime: Int, a: Int, b: Int, quotient: Int) {
   if b > prime {
     prime_divides_a_factor(prime, a, b % prime, quotient - a * (b / prime))
   } else if b > 1 {
-    prove prime % b != 0
+    prove prime % b != 0  // This is where it matters that it's prime.
     prime_divides_a_factor(prime, a, prime % b, a - quotient * (prime / b))
   }
 }

@@ -77,7 +77,5 @@ proof fn prime_gives_away_center(notebook: Notebook, cell: Cell) {
 
   prove every suspect in notebook.suspects {
     Test.factor(cell).answer_at(suspect) == suspect.number_in(cell)
-  } by {
-    prove shows(suspect, notebook.marks)
   }
 }
