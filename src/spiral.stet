@@ -67,6 +67,16 @@ pub proof fn counts_along_the_spiral(from: Point, to: Point) {
   claim number_at(to) == number_at(from) + 1
 }
 
+pub proof fn no_number_is_written_twice(a: Point, b: Point) {
+  claim if number_at(a) == number_at(b) { a == b }
+}
+
+pub proof fn odd_and_even_alternate(point: Point) {
+  claim (number_at(point) + point.x + point.y).floor_mod(2) == 1
+
+  prove lap_end(point.lap()) == 4 * (point.lap() * point.lap() + point.lap()) + 1
+}
+
 // In the order in which a lap passes them.
 pub type Compass = east | north | west | south
 

@@ -46,6 +46,46 @@ pub fn Position.number_in(self, cell: Cell) -> Int {
   spiral.number_at(@point_at(cell % width - reach, reach - cell / width))
 }
 
+// A row or a column, counted from the top left.
+type Line = Int where 0 <= it < width
+
+// With north at the top, the window is the square of the spiral that has N in its middle.
+pub proof fn is_cut_from_the_spiral(position: Position, here: Point, row: Line, column: Line) {
+  require position.facing == :north, spiral.number_at(here) == position.number
+  claim position.number_in(row * width + column)
+    == spiral.number_at(Point { x: here.x - 2 + column, y: here.y + 2 - row })
+
+  spiral.no_number_is_written_twice(here, spiral.locate(position.number))
+}
+
+spec fn is_right_turn(from: Compass, to: Compass) -> Bool {
+  (from, to) is (:north, :east) | (:east, :south) | (:south, :west) | (:west, :north)
+}
+
+// Turning right brings the right-hand column to the top, with its top cell on the left. So every
+// facing shows that same square, turned and never mirrored.
+pub proof fn turns_without_mirroring(before: Position, after: Position, row: Line, column: Line) {
+  require before.number == after.number, is_right_turn(before.facing, after.facing)
+  claim after.number_in(row * width + column) == before.number_in(column * width + (4 - row))
+}
+
+pub proof fn no_number_is_shown_twice(position: Position, a: Cell, b: Cell) {
+  claim if position.number_in(a) == position.number_in(b) { a == b }
+
+  spiral.no_number_is_written_twice(
+    position.point_at(a % width - reach, reach - a / width),
+    position.point_at(b % width - reach, reach - b / width),
+  )
+}
+
+// The briefing tells the player that odd and even alternate like a checkerboard.
+pub proof fn is_a_checkerboard(position: Position, row: Line, column: Line) {
+  claim position.number_in(row * width + column) % 2 == (position.number + row + column) % 2
+
+  spiral.odd_and_even_alternate(spiral.locate(position.number))
+  spiral.odd_and_even_alternate(position.point_at(column - reach, reach - row))
+}
+
 pub spec fn shows(position: Position, marks: Marks) -> Bool {
   every cell in 0..cell_count { marks[cell] == is_prime(position.number_in(cell)) }
 }
