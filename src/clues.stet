@@ -35,6 +35,13 @@ pub fn Test.price(self, marks: Marks) -> Int {
 }
 
 pub fn Clue.fits(self, position: Position) -> Bool {
+  // The notebook's claims are all in terms of this function, so it needs a meaning of its own.
+  claim result == match self {
+    :answered(:factor(cell), factor) => is_smallest_factor(factor, position.number_in(cell))
+    :answered(:difference(a, b), gap) => position.number_in(b) + gap == position.number_in(a)
+    :wrong_guess(number) => number != position.number
+  }
+
   match self {
     :answered(test, answer) => test.answer_at(position) == answer
     :wrong_guess(number) => position.number != number

@@ -15,6 +15,7 @@ pub spec fn allows(level: Level, position: Position) -> Bool {
 
 pub fn Level.facings(self) -> List<Compass> {
   claim every facing: Compass { result.has(facing) == (@may_turn or facing == :north) }
+  claim result.all_distinct(facing => facing)
 
   if @may_turn { [:north, :east, :south, :west] } else { [:north] }
 }

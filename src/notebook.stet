@@ -19,6 +19,8 @@ pub type Notebook {
     @suspects.has(position)
       == (allows(@level, position) and shows(position, @marks) and fits_all(@entries, position))
   }
+  // No position is counted twice.
+  claim @suspects.all_distinct(suspect => suspect)
 
 pub spec fn fits_all(entries: [Entry], position: Position) -> Bool {
   every entry in entries { entry.clue.fits(position) }
@@ -39,11 +41,26 @@ fn look_alikes(level: Level, marks: Marks) -> List<Position> {
     result.has(position) == (allows(level, position) and shows(position, marks))
   }
 
+  claim result.all_distinct(position => position)
+
   table = primes.Table.below(window.highest_in_sight(level.last) + 1)
   facings = level.facings()
   var found = List<Position>()
   for number in window.first_center..level.last + 1 {
-    for facing in facings {
+    invariant found.all_distinct(position => position)
+    invariant every seen: Position {
+      found.has(seen) == (seen.number < number and allows(level, seen) and shows(seen, marks))
+    }
+
+    for at, facing in facings {
+      invariant found.all_distinct(position => position)
+      invariant every seen: Position {
+        found.has(seen)
+          == ((seen.number < number or (seen.number == number and facings[..at].has(seen.facing)))
+            and allows(level, seen)
+            and shows(seen, marks))
+      }
+
       position = Position { number, facing }
       if is_look_alike(position, marks, table) { found.push(position) }
     }
