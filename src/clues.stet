@@ -47,3 +47,20 @@ pub fn Clue.fits(self, position: Position) -> Bool {
     :wrong_guess(number) => position.number != number
   }
 }
+
+// Whether the clue is the answer to this test. A difference also answers its reverse.
+pub spec fn answers(clue: Clue, test: Test) -> Bool {
+  match (clue, test) {
+    (:answered(:factor(known), _), :factor(cell)) => known == cell
+    (:answered(:difference(a, b), _), :difference(c, d)) => (a, b) == (c, d) or (a, b) == (d, c)
+    else => false
+  }
+}
+
+// Whether the later clue asks just what the earlier one did.
+pub spec fn repeats(later: Clue, earlier: Clue) -> Bool {
+  match later {
+    :answered(test, _) => answers(earlier, test)
+    :wrong_guess(_) => later == earlier
+  }
+}

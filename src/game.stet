@@ -1,9 +1,9 @@
 // One case: the hidden position, the player's notebook and the bill.
-import ./clues { Test }
+import ./clues { Clue, Test, repeats }
 import ./hints { is_one_number, separates }
 import ./levels { Level, allows }
-import ./notebook { Notebook }
-import ./window { Center, Position, shows }
+import ./notebook { Entry, Notebook }
+import ./window { Center, Marks, Position, shows }
 
 pub const hint_price = 1
 pub const wrong_guess_price = 3
@@ -23,12 +23,44 @@ pub type Game {
   claim shows(@truth, @notebook.marks)
   // A prime in the window is what makes every case solvable.
   claim @notebook.marks.has(true)
+  // The bill is the price of what the player holds, and they hold nothing twice.
+  claim @bill
+    == @notebook.entries.sum(entry => price_of(entry.clue, @notebook.marks))
+      + @hints_given.size * hint_price
+      + if @has_names { names_price } else { 0 }
+  claim every later in 0..@notebook.entries.size {
+    every earlier in 0..later {
+      not repeats(@notebook.entries[later].clue, @notebook.entries[earlier].clue)
+    }
+  }
+  claim @hints_given.all_distinct(test => test)
+
+spec fn price_of(clue: Clue, marks: Marks) -> Int {
+  match clue {
+    :answered(test, _) => test.price(marks)
+    :wrong_guess(_) => wrong_guess_price
+  }
+}
+
+// Whether the clue has been added to the notebook, and only the bill has changed with it.
+pub spec fn has_learned(before: Game, after: Game, clue: Clue) -> Bool {
+  entry = Entry { clue, before: before.notebook.suspects.size, after: after.notebook.suspects.size }
+  after.notebook.entries == before.notebook.entries + [entry]
+    and after.notebook.level == before.notebook.level
+    and identical(after, Game { ..before, notebook: after.notebook, bill: after.bill })
+}
 
 // Returns none if the level has no such position, or its window has no prime.
 pub fn Game.at(level: Level, truth: Position) -> Game? {
   claim if result is some(game) {
     game.truth == truth and game.notebook.level == level and game.bill == 0
   }
+
+  claim if result is some(game) {
+    game.notebook.entries.is_empty() and game.hints_given.is_empty() and not game.has_names
+  }
+
+  claim (result is not none) == (allows(level, truth) and truth.marks().has(true))
 
   marks = truth.marks()
   if truth.number > level.last or not level.facings().has(truth.facing) { return none }
@@ -39,6 +71,12 @@ pub fn Game.at(level: Level, truth: Position) -> Game? {
 pub fn Game.buy(edit self, test: Test) -> Int {
   claim @truth == old @truth and result == test.answer_at(@truth)
   claim @notebook.has_answer(test)
+  claim if (old @notebook).has_answer(test) {
+    identical(self, old self)
+  } else {
+    has_learned(old self, self, :answered(test, result))
+  }
+
   claim @bill
     == old @bill + if (old @notebook).has_answer(test) { 0 } else { test.price(@notebook.marks) }
 
@@ -52,6 +90,9 @@ pub fn Game.buy(edit self, test: Test) -> Int {
 }
 
 pub fn Game.has_guessed(self, number: Int) -> Bool {
+  claim result
+    == any entry in @notebook.entries { entry.clue is :wrong_guess(tried) and tried == number }
+
   @notebook.entries.any(entry => entry.clue == :wrong_guess(number))
 }
 
@@ -59,6 +100,12 @@ pub fn Game.has_guessed(self, number: Int) -> Bool {
 pub fn Game.guess(edit self, number: Int) -> Bool {
   claim @truth == old @truth and result == (number == @truth.number)
   claim result or @has_guessed(number)
+  claim if result or (old self).has_guessed(number) {
+    identical(self, old self)
+  } else {
+    has_learned(old self, self, :wrong_guess(number))
+  }
+
   claim @bill
     == old @bill + if result or (old self).has_guessed(number) { 0 } else { wrong_guess_price }
 
@@ -78,6 +125,12 @@ pub fn Game.hint(edit self) -> Test? {
     none => is_one_number(@notebook.suspects)
   }
 
+  claim if result is some(test) and not (old @hints_given).has(test) {
+    @hints_given == old @hints_given + [test] and @has_names == old @has_names
+  } else {
+    identical(self, old self)
+  }
+
   claim @bill
     == old @bill
       + if result is some(test) and not (old @hints_given).has(test) { hint_price } else { 0 }
@@ -94,6 +147,7 @@ pub fn Game.hint(edit self) -> Test? {
 // Returns false if there are still too many suspects to name.
 pub fn Game.buy_names(edit self) -> Bool {
   claim @truth == old @truth and identical(@notebook, old @notebook)
+  claim @hints_given == old @hints_given
   claim result == (@notebook.suspects.size <= max_names)
     and @has_names == (result or old @has_names)
   claim @bill == old @bill + if result and not old @has_names { names_price } else { 0 }

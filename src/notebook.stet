@@ -1,5 +1,5 @@
 // The evidence so far, and the positions that fit it. The notebook is never told the true position.
-import ./clues { Clue, Test }
+import ./clues { Clue, Test, answers }
 import ./levels { Level, allows }
 import ./primes
 import ./spiral
@@ -88,8 +88,16 @@ pub fn Notebook.record(edit self, clue: Clue) {
   @entries.push(Entry { clue, before, after: @suspects.size })
 }
 
-// Whether this test has been answered. A difference also answers its reverse.
 pub fn Notebook.has_answer(self, test: Test) -> Bool {
+  claim result == any entry in @entries { answers(entry.clue, test) }
+
+  // A test that's let off as a repeat has nothing new to tell.
+  claim if result {
+    every a in @suspects {
+      every b in @suspects { test.answer_at(a) == test.answer_at(b) }
+    }
+  }
+
   @entries.any(entry => entry.clue is :answered(asked, _) and is_same_question(asked, test))
 }
 
