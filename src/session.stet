@@ -2,7 +2,7 @@
 import ./clues { Test }
 import ./commands { Command }
 import ./dealer
-import ./game { Game }
+import ./game { Game, has_learned }
 import ./screen { coins }
 import ./window
 
@@ -10,9 +10,52 @@ pub type Session { play: Game, pub readonly par: Int }
 
 pub data Reply { text: Text, is_last: Bool = false }
 
-pub fn Session.new(take play: Game) -> Session { Session { par: dealer.par(play), play } }
+pub fn Session.new(take play: Game) -> Session {
+  // Par is set by playing a copy, whose purchases aren't the player's.
+  claim identical(result.play, old play)
+
+  Session { par: dealer.par(play), play }
+}
+
+// What each command may do to the game. The bill follows from this, by the claim on Game.
+spec fn is_outcome(command: Command, before: Game, after: Game) -> Bool {
+  truth = before.solution()
+  match command {
+    :buy(test) if not before.notebook.has_answer(test) =>
+      has_learned(before, after, :answered(test, test.answer_at(truth)))
+    :guess(number) if is_new_wrong_guess(number, before) =>
+      has_learned(before, after, :wrong_guess(number))
+    :hint => after.solution() == truth
+      and identical(after.notebook, before.notebook)
+      and after.has_names == before.has_names
+      and before.hints_given.is_prefix_of(after.hints_given)
+      and after.hints_given.size <= before.hints_given.size + 1
+    :names if before.notebook.suspects.size <= game.max_names => after.solution() == truth
+      and identical(after.notebook, before.notebook)
+      and after.has_names
+      and after.hints_given == before.hints_given
+    else => identical(after, before)
+  }
+}
+
+spec fn is_new_wrong_guess(number: Int, play: Game) -> Bool {
+  window.first_center <= number <= play.notebook.level.last
+    and number != play.solution().number
+    and not play.has_guessed(number)
+}
+
+spec fn ends_the_case(command: Command, play: Game) -> Bool {
+  command is :give_up | :quit or command == :guess(play.solution().number)
+}
 
 pub fn Session.respond(edit self, line: [u8]) -> Reply {
+  claim @par == old @par
+  claim if commands.parse(line) returns command {
+    is_outcome(command, old @play, @play) and result.is_last == ends_the_case(command, old @play)
+  } else {
+    identical(@play, old @play) and not result.is_last
+  }
+
   command = commands.parse(line) catch mistake { return Reply { text: mistake.message } }
   bill_before = @play.bill
   var reply = @carry_out(command)
@@ -24,6 +67,12 @@ pub fn Session.respond(edit self, line: [u8]) -> Reply {
 }
 
 fn Session.carry_out(edit self, command: Command) -> Reply {
+  claim @par == old @par and is_outcome(command, old @play, @play)
+  claim result.is_last == ends_the_case(command, old @play)
+
+  // Only a win or giving up looks at the true position.
+  claim if not result.is_last or command == :quit { Game.solution never called }
+
   match command {
     :buy(test) => Reply { text: @buy(test) }
     :guess(number) => @guess(number)

@@ -44,6 +44,19 @@ test "only the right guess, giving up and quitting end the case" {
   expect session.respond(each("5002", "give up", "quit")).is_last
 }
 
+test "only a win is rated, and quitting keeps the secret" {
+  var session = sample()
+  expect session.respond("5002").text
+    .ends_with("Found! N is 5,002.\n*** Master detective: 0 coins, {session.par} under par.")
+
+  session = sample()
+  ending = session.respond("give up").text
+  expect ending.contains("[5002]") and ending.ends_with("\n\nN was 5,002.")
+
+  session = sample()
+  expect session.respond("quit").text == "The case stays open."
+}
+
 test "a wrong guess is told what, if anything, had ruled it out" {
   var session = sample()
   expect session.respond("5003").text.starts_with("N is not 5,003. The primes around it don't")
