@@ -152,15 +152,55 @@ pub fn Notebook.stretch(self) -> Stretch {
 // The first piece of evidence that rules a number out.
 pub type Objection = marks | clue(Clue)
 
+// Whether the number fits the marks and the first `count` clues, in some facing.
+spec fn Notebook.was_possible(self, number: Center, count: Int) -> Bool {
+  any position: Position { position.number == number and @fits_first(count, position) }
+}
+
+spec fn Notebook.fits_first(self, count: Int, position: Position) -> Bool {
+  allows(@level, position)
+    and shows(position, @marks)
+    and every at, entry in @entries { at >= count or entry.clue.fits(position) }
+}
+
 // Returns none if the number is still possible.
 pub fn Notebook.objection_to(self, number: Center) -> Objection? {
+  require number <= @level.last
+  claim (result is none) == any suspect in @suspects { suspect.number == number }
+  claim (result is some(:marks)) == not @was_possible(number, 0)
+  claim if result is some(:clue(blamed)) {
+    any at, entry in @entries {
+      entry.clue == blamed and @was_possible(number, at) and not @was_possible(number, at + 1)
+    }
+  }
+
   var left = @level.facings().map(facing => Position { number, facing })
+  prove every position: Position {
+    left.has(position) == (position.number == number and allows(@level, position))
+  }
+
   left.retain(position => position.marks() == @marks)
+  prove every position: Position {
+    left.has(position) == (position.number == number and @fits_first(0, position))
+  }
+
   if left.is_empty() { return :marks }
-  for entry in @entries {
+  for at, entry in @entries {
+    invariant not left.is_empty()
+    invariant every position: Position {
+      left.has(position) == (position.number == number and @fits_first(at, position))
+    }
+
+    prove @fits_first(at, left[0]) and @was_possible(number, at)
     left.retain(position => entry.clue.fits(position))
+    prove every position: Position {
+      left.has(position) == (position.number == number and @fits_first(at + 1, position))
+    }
+
     if left.is_empty() { return :clue(entry.clue) }
   }
 
+  prove @fits_first(@entries.size, left[0])
+  prove @suspects.has(left[0])
   none
 }

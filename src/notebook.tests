@@ -40,3 +40,13 @@ test "objects to exactly the numbers that aren't suspects" {
     expect (notebook.objection_to(number) is none) == is_suspect
   }
 }
+
+test "blames the first piece of evidence that ruled a number out" {
+  var notebook = notebook_at(:easy, 5002, :north)
+  harmless = Clue.answered(:factor(window.center), 2)
+  decisive = Clue.answered(:difference(0, window.center), -552)
+  for clue in [harmless, decisive, :wrong_guess(2800)] { notebook.record(clue) }
+  expect notebook.objection_to(2801) == :marks
+  expect notebook.objection_to(2800) == :clue(decisive)
+  expect notebook.objection_to(5002) is none
+}
