@@ -1,7 +1,7 @@
 // Puts the notebook's reasoning into words.
 import ./notebook { Notebook, Stretch }
 import ./remainders { Link, Row }
-import ./spiral
+import ./spiral { Side }
 import ./window { Cell, cell_name, center }
 
 // The center is N wherever the game speaks of its number.
@@ -78,10 +78,9 @@ pub fn reasons(notes: Notebook) -> Text {
   "REMAINDERS\n" + lines.map(line => "  {line}").join("\n")
 }
 
-fn whereabouts(stretch: Stretch) -> Text {
+fn whereabouts(stretch: Stretch, only_side: Side?) -> Text {
   range = "from {stretch.first.with_commas()} to {stretch.last.with_commas()}"
-  side = spiral.side_of(stretch.first)
-  if stretch.last > side.last { return "N is somewhere {range}." }
+  side = only_side else return "N is somewhere {range}."
   "N is on the {side.compass.name} side of lap {side.lap}, {range}."
 }
 
@@ -100,14 +99,15 @@ fn ruled_out(notes: Notebook, stretch: Stretch) -> Text {
 // remainder, so that the player can count on from there without a long division.
 pub fn conclusion(notes: Notebook) -> Text {
   stretch = notes.stretch()
+  side = notes.side()
   known = remainders.combined(notes)
   var together =
     "Divided by {known.modulus.with_commas()}, N leaves {known.remainder.with_commas()}"
-  if stretch.last <= spiral.side_of(stretch.first).last and known.modulus <= stretch.first {
+  if side is not none and known.modulus <= stretch.first {
     together.add(
       ", and {stretch.first.with_commas()} leaves {(stretch.first % known.modulus).with_commas()}"
     )
   }
 
-  "  {whereabouts(stretch)}\n  {together}.\n  {ruled_out(notes, stretch)}"
+  "  {whereabouts(stretch, side)}\n  {together}.\n  {ruled_out(notes, stretch)}"
 }

@@ -2,7 +2,7 @@
 import ./clues { Clue, Test, answers }
 import ./levels { Level, allows }
 import ./primes
-import ./spiral
+import ./spiral { Side, lies_on }
 import ./window { Cell, Center, Marks, Position, shows }
 
 // A clue, with how many positions were possible before it and after it.
@@ -140,6 +140,11 @@ pub data Stretch { first: Int, last: Int }
 // leaves something to work out when there's only one suspect.
 pub fn Notebook.stretch(self) -> Stretch {
   claim every suspect in @suspects { result.first <= suspect.number <= result.last }
+  claim window.first_center <= result.first and result.last <= @level.last
+
+  // It's no longer than it has to be.
+  claim any suspect in @suspects { spiral.side_of(suspect.number).first <= result.first }
+  claim any suspect in @suspects { result.last <= spiral.side_of(suspect.number).last }
 
   lowest = @suspects.min_by(suspect => suspect.number) else panic("the truth is a suspect")
   highest = @suspects.max_by(suspect => suspect.number) else panic("the truth is a suspect")
@@ -147,6 +152,17 @@ pub fn Notebook.stretch(self) -> Stretch {
     first: max(spiral.side_of(lowest.number).first, window.first_center),
     last: min(spiral.side_of(highest.number).last, @level.last),
   }
+}
+
+// The side of the spiral that every suspect is on, if there is one.
+pub fn Notebook.side(self) -> Side? {
+  claim if result is some(side) {
+    every suspect in @suspects { lies_on(spiral.locate(suspect.number), side) }
+  }
+
+  stretch = @stretch()
+  side = spiral.side_of(stretch.first)
+  if stretch.last <= side.last { side } else { none }
 }
 
 // The first piece of evidence that rules a number out.

@@ -50,3 +50,15 @@ test "blames the first piece of evidence that ruled a number out" {
   expect notebook.objection_to(2800) == :clue(decisive)
   expect notebook.objection_to(5002) is none
 }
+
+test "names a side only once every suspect is on it" {
+  var notebook = notebook_at(:easy, 5002, :north)
+  expect notebook.side() is none and notebook.stretch() == Stretch { first: 2758, last: 5041 }
+  notebook.record(:wrong_guess(2800))
+  expect notebook.side() == Side { lap: 35, compass: :south, first: 4972, last: 5041 }
+}
+
+test "the stretch stops at the ends of the level" {
+  expect notebook_at(:easy, 100, :north).stretch().first == 100
+  expect notebook_at(:easy, 10_000, :north).stretch().last == 10_000
+}

@@ -83,9 +83,23 @@ pub type Compass = east | north | west | south
 // One straight quarter of a lap, which ends at a corner.
 pub data Side { lap: Int, compass: Compass, first: Int, last: Int }
 
+// A corner belongs to the side that ends there.
+pub spec fn lies_on(point: Point, side: Side) -> Bool {
+  lap = side.lap
+  match side.compass {
+    :east => point.x == lap and -lap < point.y <= lap
+    :north => point.y == lap and -lap <= point.x < lap
+    :west => point.x == -lap and -lap <= point.y < lap
+    :south => point.y == -lap and -lap < point.x <= lap
+  }
+}
+
 pub fn side_of(number: Number) -> Side {
   require number > 1
   claim result.first <= number <= result.last
+  claim every point: Point {
+    lies_on(point, result) == (result.first <= number_at(point) <= result.last)
+  }
 
   lap = lap_of(number)
   length = 2 * lap
