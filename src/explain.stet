@@ -85,12 +85,7 @@ fn whereabouts(stretch: Stretch, only_side: Side?) -> Text {
 }
 
 fn ruled_out(notes: Notebook, stretch: Stretch) -> Text {
-  rows = remainders.rows(notes)
-  var passing = 0
-  for number in stretch.first..=stretch.last {
-    if rows.all(row => row.allows(number)) { passing += 1 }
-  }
-
+  passing = remainders.count_allowed(remainders.rows(notes), stretch)
   size = stretch.last - stretch.first + 1
   "Of those {size.with_commas()} numbers, the remainders alone rule out all but {passing.with_commas()}."
 }

@@ -111,6 +111,8 @@ pub fn Notebook.factor_of(self, cell: Cell) -> Int? {
     every suspect in @suspects { primes.is_smallest_factor(factor, suspect.number_in(cell)) }
   }
 
+  claim (result is not none) == @has_answer(:factor(cell))
+
   for entry in @entries {
     if entry.clue is :answered(:factor(tested), factor) and tested == cell { return factor }
   }

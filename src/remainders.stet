@@ -3,7 +3,7 @@
 // A cell that's a multiple of p fixes the center's remainder by p, and one that isn't rules a
 // remainder out. Either takes knowing how far the cell is from the center, up to a multiple of p.
 import ./congruence { Congruence, holds }
-import ./notebook { Notebook }
+import ./notebook { Notebook, Stretch }
 import ./primes { Prime, is_prime, is_smallest_factor }
 import ./window { Cell, Position, shows }
 
@@ -32,6 +32,10 @@ pub fn Row.options(self) -> List<Int> {
     if @allows(number) { result.has(number % @divisor) }
   }
 
+  claim if @multiple is none {
+    every left in result { 0 <= left < @divisor and @allows(left) }
+  }
+
   if @multiple is some(link) { return [link.remainder] }
   var options = List<Int>()
   for left in 0..@divisor {
@@ -52,11 +56,15 @@ fn remainder_for_multiple(position: Position, cell: Cell, divisor: Prime) -> Int
   (position.number - position.number_in(cell)).floor_mod(divisor)
 }
 
+spec fn is_true_link(link: Link, divisor: Int, suspects: [Position]) -> Bool {
+  every suspect in suspects {
+    (suspect.number_in(link.cell) % divisor == 0) == (suspect.number % divisor == link.remainder)
+  }
+}
+
 fn link_to(notes: Notebook, cell: Cell, divisor: Prime) -> Link? {
   claim if result is some(link) {
-    link.cell == cell and every suspect in notes.suspects {
-      (suspect.number_in(cell) % divisor == 0) == (suspect.number % divisor == link.remainder)
-    }
+    link.cell == cell and is_true_link(link, divisor, notes.suspects)
   }
 
   remainder = try notes.agreed(suspect => remainder_for_multiple(suspect, cell, divisor))
@@ -74,8 +82,29 @@ fn is_multiple(notes: Notebook, cell: Cell, divisor: Prime) -> Bool? {
   if divisor > factor { none } else { divisor == factor }
 }
 
+// Whether each of the row's links comes from a mark or a factor that the player has seen.
+spec fn has_reasons(row: Row, notes: Notebook) -> Bool {
+  match row.multiple {
+    some(link) => is_shown_multiple(link, row.divisor, notes) and row.non_multiples.is_empty()
+    none => every link in row.non_multiples { is_shown_non_multiple(link, row.divisor, notes) }
+  }
+}
+
+spec fn is_shown_multiple(link: Link, divisor: Int, notes: Notebook) -> Bool {
+  is_true_link(link, divisor, notes.suspects)
+    and notes.factor_of(link.cell) is some(factor)
+    and factor == divisor
+}
+
+spec fn is_shown_non_multiple(link: Link, divisor: Int, notes: Notebook) -> Bool {
+  is_true_link(link, divisor, notes.suspects) and match notes.factor_of(link.cell) {
+    some(factor) => factor > divisor or notes.marks[link.cell]
+    none => notes.marks[link.cell]
+  }
+}
+
 fn row_for(notes: Notebook, divisor: Prime) -> Row {
-  claim result.divisor == divisor
+  claim result.divisor == divisor and has_reasons(result, notes)
   claim every suspect in notes.suspects { result.allows(suspect.number) }
 
   var non_multiples = List<Link>()
@@ -94,6 +123,8 @@ pub fn rows(notes: Notebook) -> List<Row> {
   claim every row in result {
     every suspect in notes.suspects { row.allows(suspect.number) }
   }
+
+  claim every row in result { has_reasons(row, notes) }
 
   var divisors: List<Int> = [2, 3, 5, largest_small_prime]
   for cell in 0..window.cell_count {
@@ -117,4 +148,24 @@ pub fn combined(notes: Notebook) -> Congruence {
   }
 
   known
+}
+
+spec fn is_allowed(known: [Row], number: Int) -> Bool {
+  every row in known {
+    (row.multiple is none or row.multiple?.remainder == number % row.divisor)
+      and every link in row.non_multiples { link.remainder != number % row.divisor }
+  }
+}
+
+// How many of the stretch's numbers no row rules out.
+pub fn count_allowed(known: [Row], stretch: Stretch) -> Int {
+  claim result
+    == range_list(stretch.first, stretch.last + 1).count(number => is_allowed(known, number))
+
+  var count = 0
+  for number in stretch.first..stretch.last + 1 {
+    if known.all(row => row.allows(number)) { count += 1 }
+  }
+
+  count
 }

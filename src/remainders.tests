@@ -48,3 +48,15 @@ test "combines the remainders that are settled" {
     == Congruence { remainder: 52, modulus: 66 }
   expect combined(notes_after([:factor(7)])).remainder == 5002
 }
+
+test "stops combining once the remainder is the number itself" {
+  // The marks settle 2 and 3. A4 is 4,451 and B3 is 4,723, so C2, which is 5,003, isn't needed.
+  known = combined(notes_after([:factor(7), :factor(11), :factor(15)]))
+  expect known == Congruence { remainder: 5002, modulus: 2 * 3 * 4451 * 4723 }
+}
+
+test "counts the numbers that the remainders allow, with both ends included" {
+  known = rows(notes_after([]))
+  expect count_allowed(known, Stretch { first: 100, last: 104 }) == 3
+  expect count_allowed(known, Stretch { first: 101, last: 103 }) == 1
+}
