@@ -1,6 +1,6 @@
 // One case: the hidden position, the player's notebook and the bill.
 import ./clues { Clue, Test, repeats }
-import ./hints { is_one_number, separates }
+import ./hints { is_one_number, left_by, separates }
 import ./levels { Level, allows }
 import ./notebook { Entry, Notebook }
 import ./window { Center, Marks, Position, shows }
@@ -71,6 +71,13 @@ pub fn Game.at(level: Level, truth: Position) -> Game? {
 pub fn Game.buy(edit self, test: Test) -> Int {
   claim @truth == old @truth and result == test.answer_at(@truth)
   claim @notebook.has_answer(test)
+
+  // A hint's figures come true, and following it always gets the player somewhere.
+  claim @notebook.suspects.size == left_by(test, result, old @notebook.suspects)
+  claim if separates(test, old @notebook.suspects) {
+    @notebook.suspects.size < old @notebook.suspects.size
+  }
+
   claim if (old @notebook).has_answer(test) {
     identical(self, old self)
   } else {
@@ -81,6 +88,11 @@ pub fn Game.buy(edit self, test: Test) -> Int {
     == old @bill + if (old @notebook).has_answer(test) { 0 } else { test.price(@notebook.marks) }
 
   answer = test.answer_at(@truth)
+  proof count_same(
+    @notebook.suspects,
+    suspect => Clue.answered(test, answer).fits(suspect),
+    suspect => test.answer_at(suspect) == answer,
+  )
   if not @notebook.has_answer(test) {
     @bill += test.price(@notebook.marks)
     @notebook.record(:answered(test, answer))

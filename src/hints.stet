@@ -23,16 +23,46 @@ fn has_two_answers(test: Test, suspects: [Position]) -> Bool {
   suspects.any(suspect => test.answer_at(suspect) != answer)
 }
 
+// How many suspects would be left if the test had this answer.
+pub spec fn left_by(test: Test, answer: Int, suspects: [Position]) -> Int {
+  suspects.count(suspect => test.answer_at(suspect) == answer)
+}
+
 // How many suspects would give each answer that the test could have.
-pub fn group_sizes(test: Test, suspects: [Position]) -> List<Int> {
+pub fn groups(test: Test, suspects: [Position]) -> Map<Int, Int> {
+  claim every answer: Int {
+    (result.get(answer) else 0) == left_by(test, answer, suspects)
+  }
+
+  claim every _, size in result { size > 0 }
+
   var sizes = Map<Int, Int>()
-  for suspect in suspects { sizes.increment(test.answer_at(suspect)) }
-  sizes.values()
+  for at, suspect in suspects {
+    invariant every answer: Int {
+      (sizes.get(answer) else 0) == left_by(test, answer, suspects[..at])
+    }
+
+    invariant every _, size in sizes { size > 0 }
+
+    sizes.increment(test.answer_at(suspect))
+  }
+
+  sizes
+}
+
+// The most suspects that the test can leave.
+pub fn worst_case(test: Test, suspects: [Position]) -> Int {
+  require not suspects.is_empty()
+  claim every answer: Int { left_by(test, answer, suspects) <= result }
+  claim any answer: Int { left_by(test, answer, suspects) == result }
+  claim if separates(test, suspects) { result < suspects.size }
+
+  groups(test, suspects).values().max() else panic("a suspect is in a group")
 }
 
 // What the answer is expected to tell, in bits, if every suspect is equally likely.
 fn information(test: Test, suspects: [Position]) -> F64 {
-  group_sizes(test, suspects).sum(size => {
+  groups(test, suspects).values().sum(size => {
     share = F64(size) / F64(suspects.size)
     -share * share.log2()
   })

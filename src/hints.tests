@@ -18,5 +18,5 @@ test "prefers a cheap factor when that separates the suspects as well as anythin
   notes = Notebook(:easy, Position { number: 5002, facing: :north }.marks())
   test = suggest(notes) else panic("2,800 and 5,002 are both possible")
   expect test.price(notes.marks) == 1
-  expect group_sizes(test, notes.suspects) == [1, 1]
+  expect groups(test, notes.suspects).values() == [1, 1]
 }

@@ -83,6 +83,8 @@ pub fn Notebook.record(edit self, clue: Clue) {
     @suspects.has(position) == ((old @suspects).has(position) and clue.fits(position))
   }
 
+  claim @suspects.size == (old @suspects).count(position => clue.fits(position))
+
   before = @suspects.size
   @suspects.retain(position => clue.fits(position))
   @entries.push(Entry { clue, before, after: @suspects.size })

@@ -116,11 +116,11 @@ pub fn hint(notes: Notebook, suggestion: Test?) -> Text {
     Only one number fits, so there is nothing left to separate. Work it out from the
     notebook, where each new factor adds a remainder, or pay {coins(game.names_price)} for the names.
     """
-  sizes = hints.group_sizes(test, notes.suspects)
-  largest = sizes.max() else panic("a suggested test has two answers")
+  groups = hints.groups(test, notes.suspects)
+  largest = hints.worst_case(test, notes.suspects)
   """
     Try {command_for(test)}, for {coins(test.price(notes.marks))}.
-    It splits the {positions(notes.suspects.size)} into {sizes.size} groups, and leaves at most {largest.with_commas()}.
+    It splits the {positions(notes.suspects.size)} into {groups.size} groups, and leaves at most {largest.with_commas()}.
     """
 }
 
