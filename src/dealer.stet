@@ -3,7 +3,7 @@ import random
 import ./game { Game }
 import ./hints
 import ./levels { Level }
-import ./window { Marks, Position }
+import ./window { Marks, Position, is_same_upside_down }
 
 // Fewer than three primes make a dull window, and more than four leave it with few look-alikes. One
 // that looks the same upside down would make each number a suspect twice over.
@@ -15,6 +15,13 @@ fn is_worth_showing(marks: Marks) -> Bool {
 pub fn deal(level: Level, seed: u64) -> Game {
   claim result.notebook.level == level and result.bill == 0
   claim result.notebook.suspects.size >= level.crowd
+  claim 3 <= result.notebook.marks.count(is_prime => is_prime) <= 4
+  claim not is_same_upside_down(result.notebook.marks)
+
+  // So a count of positions is also a count of numbers, and the names never repeat.
+  claim every a in result.notebook.suspects {
+    every b in result.notebook.suspects { a.number != b.number or a == b }
+  }
 
   var rng = random.new(seed)
   loop {
@@ -23,6 +30,13 @@ pub fn deal(level: Level, seed: u64) -> Game {
     truth = Position { number, facing }
     if not is_worth_showing(truth.marks()) { continue }
     dealt = Game.at(level, truth) else panic("it's within the level, and has primes")
+    prove not is_same_upside_down(dealt.notebook.marks)
+    prove every a in dealt.notebook.suspects {
+      every b in dealt.notebook.suspects { a.number != b.number or a == b }
+    } by {
+      window.two_facings_need_symmetry(a, b, dealt.notebook.marks)
+    }
+
     if dealt.notebook.suspects.size >= level.crowd { return dealt }
   }
 }

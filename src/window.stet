@@ -101,3 +101,33 @@ pub fn Position.marks(self) -> Marks {
 
   marks
 }
+
+pub spec fn is_same_upside_down(marks: Marks) -> Bool {
+  every cell in 0..cell_count { marks[cell] == marks[cell_count - 1 - cell] }
+}
+
+pub proof fn two_facings_need_symmetry(a: Position, b: Position, marks: Marks) {
+  require shows(a, marks), shows(b, marks)
+  claim if a.number == b.number and a != b { is_same_upside_down(marks) }
+
+  if a.number == b.number and a != b {
+    prove every cell in 0..cell_count { marks[cell] == marks[cell_count - 1 - cell] } by {
+      opposite_cells_match(a, b, marks, cell / width, cell % width)
+    }
+  }
+}
+
+proof fn opposite_cells_match(a: Position, b: Position, marks: Marks, row: Line, column: Line) {
+  require shows(a, marks), shows(b, marks), a.number == b.number, a != b
+  claim marks[row * width + column] == marks[(4 - row) * width + (4 - column)]
+
+  if is_right_turn(a.facing, b.facing) {
+    turns_without_mirroring(a, b, row, column)
+    turns_without_mirroring(a, b, column, 4 - row)
+  } else if is_right_turn(b.facing, a.facing) {
+    turns_without_mirroring(b, a, row, column)
+    turns_without_mirroring(b, a, column, 4 - row)
+  } else {
+    prove a.number_in(row * width + column) == b.number_in((4 - row) * width + (4 - column))
+  }
+}
