@@ -3,6 +3,8 @@
 
 The referee shares no method with the game: it walks the spiral, sieves it and turns grids.
 """
+import itertools
+import operator
 import os
 import random
 import re
@@ -65,6 +67,62 @@ def answer(command, window):
     return FACTORS[window[cells[0]]] if verb == "factor" else window[cells[0]] - window[cells[1]]
 
 
+def side_at(n):
+    """Returns n's side and lap, from the way that the walk was heading as it reached n."""
+    (before_x, before_y), (x, y) = POINTS[n - 1], POINTS[n]
+    lap = max(abs(x), abs(y))
+    if lap > max(abs(before_x), abs(before_y)):
+        return "east", lap
+    return {(0, 1): "east", (-1, 0): "north", (0, -1): "west", (1, 0): "south"}[x - before_x, y - before_y], lap
+
+
+def end_of_side(n, step):
+    while side_at(n + step) == side_at(n):
+        n += step
+    return n
+
+
+def remainders_left(suspects, factors):
+    """Maps each divisor to N's possible remainders, given the factors bought for some cells."""
+    rows = {}
+    for p in sorted({2, 3, 5, 7, *factors.values()}):
+        fixed, ruled_out = set(), set()
+        for cell in CELLS:
+            if_multiple = {(window["N"] - window[cell]) % p for window in suspects}
+            is_marked = FACTORS[suspects[0][cell]] == suspects[0][cell]
+            if len(if_multiple) == 1 and factors.get(cell) == p:
+                fixed |= if_multiple
+            elif len(if_multiple) == 1 and (factors.get(cell, 0) > p or (is_marked and p <= 7)):
+                ruled_out |= if_multiple
+        rows[p] = fixed or set(range(p)) - ruled_out
+    return rows
+
+
+def conclusion(level, suspects, rows):
+    """Returns the three lines from which the player works N out."""
+    highest, numbers = LEVELS[level][0], [window["N"] for window in suspects]
+    first = max(end_of_side(min(numbers), -1), 100)
+    last = min(end_of_side(max(numbers), 1), highest)
+    modulus, passing = 1, bytearray([1]) * (last - first + 1)
+    for p, left in rows.items():
+        if len(left) == 1 and modulus <= highest:
+            modulus *= p
+        pattern = bytes((first + at) % p in left for at in range(min(p, len(passing))))
+        passing = bytes(map(operator.and_, passing, itertools.cycle(pattern)))
+    (remainder,) = {n % modulus for n in numbers}
+
+    where, foothold = "somewhere", ""
+    if side_at(first) == side_at(last):
+        where = "on the {} side of lap {},".format(*side_at(first))
+        if modulus <= first:
+            foothold = f", and {first} leaves {first % modulus}"
+    return (
+        f"  N is {where} from {first} to {last}.\n"
+        f"  Divided by {modulus}, N leaves {remainder}{foothold}.\n"
+        f"  Of those {last - first + 1} numbers, the remainders alone rule out all but {sum(passing)}."
+    )
+
+
 class Game:
     def __init__(self, level, case):
         self.process = subprocess.Popen(
@@ -110,6 +168,21 @@ def check_notebook(page, suspects):
                 assert (window[match[1]] - n) % divisor == int(match[2]), line
 
 
+def check_rows(page, rows):
+    """Checks that the page gives every remainder that can be worked out, and no others."""
+    section = page.split("REMAINDERS\n")[1].split("\n\n")[0]
+    printed = {}
+    for divisor, verdict, reasons in re.findall(r"  Divided by (\d+), (.*)((?:\n    .*)+)", section):
+        p = int(divisor)
+        listed = {int(left) for left in re.findall(r"\d+", verdict)}
+        ruled_out = {int(left) for left in re.findall(r"Not (\d+):", reasons)}
+        printed[p] = listed or set(range(p)) - ruled_out
+        assert not (listed and ruled_out) or listed == set(range(p)) - ruled_out, page
+    for p, left in rows.items():
+        assert printed.pop(p, set(range(p))) == left, (p, page)
+    assert not printed, page
+
+
 def play(level, case):
     rng, game = random.Random(case), Game(level, case)
     briefing = game.ask("")
@@ -117,14 +190,21 @@ def play(level, case):
     suspects = look_alikes(level, marks)
     assert find(r"matches (\d+)", briefing) == [len(suspects)], briefing
 
+    factors = {}
+
     def buy(command):
         nonlocal suspects
         (value,) = find(r"(?:factor is|=) (-?\d+)", game.ask(command))
+        if command.startswith("factor"):
+            factors[command.split()[1]] = value
         suspects = [window for window in suspects if answer(command, window) == value]
         assert suspects, f"no position gives {value} for {command}"
         page = game.ask("notebook")
         assert find(r"(\d+)\n\nREMAINDERS", page) == [len(suspects)], page
         check_notebook(page, suspects)
+        rows = remainders_left(suspects, factors)
+        check_rows(page, rows)
+        assert f"ALL TOGETHER\n{conclusion(level, suspects, rows)}\n" in page, page
 
     for _ in range(case % 4):
         buy(f"factor {rng.choice(CELLS)}")
