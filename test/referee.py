@@ -3,6 +3,7 @@
 
 The referee shares no method with the game: it walks the spiral, sieves it and turns grids.
 """
+import collections
 import itertools
 import operator
 import os
@@ -11,6 +12,7 @@ import re
 import subprocess
 
 LEVELS = {"easy": (10_000, 1), "normal": (100_000, 4), "hard": (1_000_000, 4)}  # last, facings
+CROWDS = {"easy": 8, "normal": 100, "hard": 500}
 CELLS = [column + row for row in "12345" for column in "ABCDE"]
 SIZE = 1005 * 1005
 
@@ -51,9 +53,11 @@ def look_alikes(level, marks):
     in_sight = [POINTS[n] for n in range(2, min(2 * last, SIZE)) if FACTORS[n] == n]
     found = []
     for offsets in TURNS[:facings]:
-        mark_x, mark_y = offsets[marks.index(True)]
+        (mark_x, mark_y), (next_x, next_y), *_ = itertools.compress(offsets, marks)
         for prime_x, prime_y in in_sight:
             x, y = prime_x - mark_x, prime_y - mark_y
+            if (x + next_x, y + next_y) not in PRIME_POINTS:  # A shortcut, for speed.
+                continue
             if 100 <= NUMBERS.get((x, y), 0) <= last and all(
                 ((x + dx, y + dy) in PRIME_POINTS) == mark for (dx, dy), mark in zip(offsets, marks)
             ):
@@ -183,44 +187,177 @@ def check_rows(page, rows):
     assert not printed, page
 
 
-def play(level, case):
-    rng, game = random.Random(case), Game(level, case)
-    briefing = game.ask("")
-    marks = [mark == "#" for row in re.findall(r"(?m)^  \d (.*)", briefing) for mark in re.findall("[.#]", row)]
-    suspects = look_alikes(level, marks)
-    assert find(r"matches (\d+)", briefing) == [len(suspects)], briefing
+def noun(count, word):
+    return f"{count} {word}{'' if count == 1 else 's'}"
 
-    factors = {}
 
-    def buy(command):
-        nonlocal suspects
-        (value,) = find(r"(?:factor is|=) (-?\d+)", game.ask(command))
-        if command.startswith("factor"):
-            factors[command.split()[1]] = value
-        suspects = [window for window in suspects if answer(command, window) == value]
-        assert suspects, f"no position gives {value} for {command}"
-        page = game.ask("notebook")
-        assert find(r"(\d+)\n\nREMAINDERS", page) == [len(suspects)], page
-        check_notebook(page, suspects)
-        rows = remainders_left(suspects, factors)
+def clue_text(command, value):
+    verb, *cells = command.replace("C3", "N").split()
+    return f"{cells[0]}'s smallest factor is {value}" if verb == "factor" else f"{cells[0]} - {cells[1]} = {value}"
+
+
+class Referee:
+    """Makes moves in one case, keeps its own notebook and bill, and expects each whole reply."""
+
+    def __init__(self, level, case):
+        self.level, self.game = level, Game(level, case)
+        briefing = self.game.ask("")
+        rows = re.findall(r"(?m)^  \d (.*)", briefing)
+        self.marks = [mark == "#" for row in rows for mark in re.findall("[.#]", row)]
+        self.suspects = look_alikes(level, self.marks)
+        assert find(r"matches (\d+)", briefing) == [len(self.suspects)], briefing
+        assert find(r"from (\d+) to (\d+)", briefing) == [100, LEVELS[level][0]], briefing
+        assert sum(self.marks) in (3, 4) and self.marks != self.marks[::-1], briefing
+        assert len(self.suspects) >= CROWDS[level], briefing
+
+        (self.par,) = find(r"par (\d+)", briefing)
+        self.bill, self.paid_for, self.factors = 0, set(), {}
+        self.possible = {window["N"] for window in self.suspects}
+        self.objections = {}  # for each look-alike that's been ruled out, the clue that did it
+        positions = (LEVELS[level][0] - 99) * LEVELS[level][1]
+        self.evidence = [("The prime marks", positions - len(self.suspects), len(self.suspects))]
+        self.conclusion = conclusion(level, self.suspects, remainders_left(self.suspects, {}))
+
+    def pay(self, item, price):
+        """Returns the line that should end the reply, which is none for a repeat."""
+        if item in self.paid_for:
+            return ""
+        self.paid_for.add(item)
+        self.bill += price
+        return f"\n[Paid {noun(price, 'coin')}. Spent {self.bill}, par {self.par}.]"
+
+    def price(self, command):
+        verb, cell, *_ = command.split()
+        return 3 if verb == "diff" else 12 if self.marks[CELLS.index(cell)] else 1
+
+    def expect(self, command, expected):
+        reply = self.game.ask(command).strip()
+        assert reply == expected, f"{command} gave:\n{reply}\nand not:\n{expected}"
+
+    def learn(self, clue, fits):
+        before, self.suspects = self.suspects, [window for window in self.suspects if fits(window)]
+        assert self.suspects, f"no position fits {clue}"
+        self.possible = {window["N"] for window in self.suspects}
+        self.objections.update({window["N"]: clue for window in before if window["N"] not in self.possible})
+        self.evidence.append((clue, len(before) - len(self.suspects), len(self.suspects)))
+
+        page, rows = self.game.ask("notebook"), remainders_left(self.suspects, self.factors)
+        table = re.findall(r"(?m)^  (.*?) +(\d+) +(\d+)$", page.split("REMAINDERS")[0])
+        assert [(what, int(gone), int(left)) for what, gone, left in table] == self.evidence, page
+        check_notebook(page, self.suspects)
         check_rows(page, rows)
-        assert f"ALL TOGETHER\n{conclusion(level, suspects, rows)}\n" in page, page
+        self.conclusion = conclusion(self.level, self.suspects, rows)
+        names = f"\n\n{self.names_text()}" if "names" in self.paid_for else ""
+        assert page.rstrip().endswith(f"ALL TOGETHER\n{self.conclusion}{names}"), page
 
+    def buy(self, command):
+        reply = self.game.ask(command).strip()
+        (value,) = find(r"(?:factor is|=) (-?\d+)", reply)
+        clue, (verb, *cells) = clue_text(command, value), command.split()
+        receipt = self.pay(frozenset(cells), self.price(command))
+        if not receipt:
+            assert all(answer(command, window) == value for window in self.suspects), reply
+            assert reply == f"{clue}. You knew that already, so it's free.", reply
+            return
+
+        if verb == "factor":
+            self.factors[cells[0]] = value
+        concluded = self.conclusion
+        self.learn(clue, lambda window: answer(command, window) == value)
+        _, gone, left = self.evidence[-1]
+        tally = f"{noun(gone, 'position')}, and leaves" if gone else "no position, so you still have"
+        news = "" if self.conclusion == concluded else f"\n{self.conclusion}"
+        assert reply == f"{clue}. That rules out {tally} {left}.{news}{receipt}", reply
+
+    def hint(self):
+        """Returns the suggested command."""
+        reply = self.game.ask("hint").strip()
+        (command,) = find(r"Try (.*?),", reply)
+        groups = collections.Counter(answer(command, window) for window in self.suspects)
+        assert len(groups) > 1, reply
+        advice = (
+            f"Try {command}, for {noun(self.price(command), 'coin')}.\n"
+            f"It splits the {len(self.suspects)} positions into {len(groups)} groups, "
+            f"and leaves at most {max(groups.values())}."
+        )
+        assert reply == advice + self.pay(command, 1), reply
+        self.expect("hint", advice)
+        return command
+
+    def names_text(self):
+        return "Still possible: " + "  ".join(str(n) for n in sorted(self.possible))
+
+    def names(self):
+        if len(self.suspects) > 8:
+            self.expect("names", "There are too many to name. Narrow them down to 8 first.")
+        else:
+            self.expect("names", self.names_text() + self.pay("names", 4))
+
+    def guess_wrong(self, n):
+        if n in self.possible:
+            why = "It did fit the evidence, so that was just bad luck."
+        elif n in self.objections:
+            why = f"It doesn't fit this clue: {self.objections[n]}."
+        else:
+            why = "The primes around it don't match your scrap."
+        if receipt := self.pay(n, 3):
+            self.expect(f"guess {n}", f"N is not {n}. {why}{receipt}")
+            self.learn(f"N is not {n}", lambda window: window["N"] != n)
+        self.expect(f"guess {n}", f"N is not {n}. You tried that already, so it's free.")
+
+    def win(self):
+        (window,) = self.suspects
+        ending = self.game.ask(f"guess {window['N']}")
+        cells = re.findall(r"(#?)(\d+)", " ".join(re.findall(r"(?m)^  \d (.*)", ending)))
+        assert [(mark == "#", int(n)) for mark, n in cells] == list(zip(self.marks, map(window.get, CELLS))), ending
+        (x, y), (top_x, top_y) = POINTS[window["N"]], POINTS[window["C2"]]
+        facing = {(0, 1): "north", (1, 0): "east", (0, -1): "south", (-1, 0): "west"}[top_x - x, top_y - y]
+        assert f"with {facing} at the top" in ending, ending
+
+        spent, over = noun(self.bill, "coin"), self.bill - self.par
+        rating = (
+            f"* Constable: {spent}, {over} over par." if over > 0
+            else f"*** Master detective: {spent}, {-over} under par." if over < 0
+            else f"** Inspector: {spent}, exactly par."
+        )
+        assert ending.rstrip().endswith(f"Found! N is {window['N']}.\n{rating}"), ending
+        assert self.game.process.wait(10) == 0
+
+
+def true_number(level, case):
+    return find(r"N was (\d+)", Game(level, case).ask("give up"))[0]
+
+
+def play(level, case):
+    rng, referee, n = random.Random(case), Referee(level, case), true_number(level, case)
+    innocent = sorted(referee.possible - {n})
+    referee.names()
     for _ in range(case % 4):
-        buy(f"factor {rng.choice(CELLS)}")
-    while len(suspects) > 1:
-        (command,) = find(r"Try (.*?),", game.ask("hint"))
-        assert len({answer(command, window) for window in suspects}) > 1, command
-        buy(command)
-    assert "Only one number fits" in game.ask("hint")
+        referee.buy(f"factor {rng.choice(CELLS)}")
+    if case % 2:
+        referee.guess_wrong(rng.choice(innocent))
 
-    buy("diff {} {}".format(*rng.sample(CELLS, 2)))
+    hinted_price = 0
+    while len(referee.suspects) > 1:
+        command = referee.hint()
+        hinted_price += referee.price(command)
+        referee.buy(command)
+        referee.names()
+    if case % 4 == 0:  # Only the hints were followed.
+        assert referee.par == hinted_price + 4
+    reply = referee.game.ask("hint")
+    assert "Only one number fits" in reply and "Paid" not in reply, reply
+
+    a, b = rng.sample(CELLS, 2)
+    referee.buy(f"diff {a} {b}")
+    referee.buy(f"diff {b} {a}")
     for cell in rng.sample(CELLS, 25 if case % 5 == 0 else 3):
-        buy(f"factor {cell}")
-    n = suspects[0]["N"]
-    assert find(r"Still possible: (\d+)\n", game.ask("names")) == [n]
-    assert f"Found! N is {n}." in game.ask(f"guess {n}")
-    assert game.process.wait(10) == 0
+        referee.buy(f"factor {cell}")
+    for wrong in [rng.choice(innocent), *{100, LEVELS[level][0]} - {n}]:
+        referee.guess_wrong(wrong)
+    referee.names()
+    assert referee.possible == {n}
+    referee.win()
 
 
 for level, cases in [("easy", 20), ("normal", 20), ("hard", 4)]:
