@@ -14,7 +14,8 @@ import subprocess
 LEVELS = {"easy": (10_000, 1), "normal": (100_000, 4), "hard": (1_000_000, 4)}  # last, facings
 CROWDS = {"easy": 8, "normal": 100, "hard": 500}
 CELLS = [column + row for row in "12345" for column in "ABCDE"]
-SIZE = 1005 * 1005
+WIDTH = 1041  # The ending's map reaches 19 steps beyond lap 500.
+SIZE = WIDTH * WIDTH
 
 
 def walk():
@@ -29,7 +30,7 @@ def walk():
 
 def sieve():
     factors = list(range(SIZE + 1))
-    for d in range(1005, 1, -1):
+    for d in range(WIDTH, 1, -1):
         factors[d * d :: d] = [d] * len(factors[d * d :: d])
     return factors
 
@@ -196,6 +197,20 @@ def clue_text(command, value):
     return f"{cells[0]}'s smallest factor is {value}" if verb == "factor" else f"{cells[0]} - {cells[1]} = {value}"
 
 
+def marks_on_map(ending):
+    """Returns how far to the right of the @ each # is, and how far above it."""
+    lines = ending.split("at the top:\n\n")[1].split("\n")[:19]
+    assert lines[9][40] == "@", ending
+    return {((at - 40) / 2, 9 - row) for row, line in enumerate(lines) for at, c in enumerate(line) if c == "#"}
+
+
+def primes_around(x, y, up_x, up_y):
+    return {
+        (right, up) for right in range(-19, 20) for up in range(-9, 10)
+        if (right or up) and (x + up * up_x + right * up_y, y + up * up_y - right * up_x) in PRIME_POINTS
+    }
+
+
 class Referee:
     """Makes moves in one case, keeps its own notebook and bill, and expects each whole reply."""
 
@@ -313,6 +328,7 @@ class Referee:
         (x, y), (top_x, top_y) = POINTS[window["N"]], POINTS[window["C2"]]
         facing = {(0, 1): "north", (1, 0): "east", (0, -1): "south", (-1, 0): "west"}[top_x - x, top_y - y]
         assert f"with {facing} at the top" in ending, ending
+        assert marks_on_map(ending) == primes_around(x, y, top_x - x, top_y - y), ending
 
         spent, over = noun(self.bill, "coin"), self.bill - self.par
         rating = (
