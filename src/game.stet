@@ -88,6 +88,8 @@ pub fn Game.buy(edit self, test: Test) -> Int {
     == old @bill + if (old @notebook).has_answer(test) { 0 } else { test.price(@notebook.marks) }
 
   answer = test.answer_at(@truth)
+
+  // The suspects that fit the new clue are those that give this answer.
   proof count_same(
     @notebook.suspects,
     suspect => Clue.answered(test, answer).fits(suspect),

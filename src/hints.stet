@@ -37,15 +37,7 @@ pub fn groups(test: Test, suspects: [Position]) -> Map<Int, Int> {
   claim every _, size in result { size > 0 }
 
   var sizes = Map<Int, Int>()
-  for at, suspect in suspects {
-    invariant every answer: Int {
-      (sizes.get(answer) else 0) == left_by(test, answer, suspects[..at])
-    }
-
-    invariant every _, size in sizes { size > 0 }
-
-    sizes.increment(test.answer_at(suspect))
-  }
+  for suspect in suspects { sizes.increment(test.answer_at(suspect)) }
 
   sizes
 }

@@ -47,13 +47,16 @@ fn look_alikes(level: Level, marks: Marks) -> List<Position> {
   facings = level.facings()
   var found = List<Position>()
   for number in window.first_center..level.last + 1 {
+    // Each position is tried once, so none is found twice.
     invariant found.all_distinct(position => position)
+
+    // All of the look-alikes below this number have been found.
     invariant every seen: Position {
       found.has(seen) == (seen.number < number and allows(level, seen) and shows(seen, marks))
     }
 
     for at, facing in facings {
-      invariant found.all_distinct(position => position)
+      // So have those at this number, in the facings that are done.
       invariant every seen: Position {
         found.has(seen)
           == ((seen.number < number or (seen.number == number and facings[..at].has(seen.facing)))
@@ -206,6 +209,7 @@ pub fn Notebook.objection_to(self, number: Center) -> Objection? {
 
   if left.is_empty() { return :marks }
   for at, entry in @entries {
+    // `left` is the facings in which the number has survived so far.
     invariant not left.is_empty()
     invariant every position: Position {
       left.has(position) == (position.number == number and @fits_first(at, position))

@@ -141,8 +141,6 @@ pub fn combined(notes: Notebook) -> Congruence {
 
   var known = Congruence { remainder: 0, modulus: 1 }
   for row in rows(notes) {
-    invariant every suspect in notes.suspects { holds(known, suspect.number) }
-
     if known.modulus > notes.level.last { break }
     if row.options() is [remainder] { known = known.combined(remainder, row.divisor) }
   }

@@ -73,8 +73,6 @@ pub proof fn no_number_is_written_twice(a: Point, b: Point) {
 
 pub proof fn odd_and_even_alternate(point: Point) {
   claim (number_at(point) + point.x + point.y).floor_mod(2) == 1
-
-  prove lap_end(point.lap()) == 4 * (point.lap() * point.lap() + point.lap()) + 1
 }
 
 // In the order in which a lap passes them.

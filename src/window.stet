@@ -82,6 +82,7 @@ pub proof fn no_number_is_shown_twice(position: Position, a: Cell, b: Cell) {
 pub proof fn is_a_checkerboard(position: Position, row: Line, column: Line) {
   claim position.number_in(row * width + column) % 2 == (position.number + row + column) % 2
 
+  // The whole spiral is a checkerboard, so compare the center's square with this cell's.
   spiral.odd_and_even_alternate(spiral.locate(position.number))
   spiral.odd_and_even_alternate(position.point_at(column - reach, reach - row))
 }
