@@ -45,23 +45,44 @@ step yourself. Here is case 1, without the lines about the bill:
 So N is 57 - 6 past 4,626, and `guess 4677` wins, at 4 under par.
 
 ## What's proved
-- The numbers count up from 1 along the spiral, and a window's center holds N.
-- A cell is marked exactly when its number is prime. Each factor that you buy is the smallest, and
-  each factor and difference is that of your true position.
-- The notebook holds exactly the level's positions that fit the marks and the clues, and the true
+The proofs start from a command that has been read, and stop at the figures that go into the reply.
+They cover the calls that return, so they don't rule out a crash.
+
+- **The window.** The numbers count up from 1 along the spiral. A window is the 5 by 5 square around
+  N, turned and never mirrored, and its odd and even cells alternate like a checkerboard.
+- **Marks and answers.** A cell is marked exactly when its number is prime. Each factor that you buy
+  is the smallest, and each factor and difference is that of your true position.
+- **The notebook.** Its clues are just the tests that you bought and your wrong guesses, in order.
+  It holds exactly the level's positions that fit those and the marks, once each, and the true
   position is always one of them.
-- N is inside the notebook's stretch, and meets every remainder that it works out, alone or combined.
-- A suggested test separates at least two of the positions still possible, and there is always one
-  while two different numbers are possible.
-- A guess is judged right exactly when it's N.
-- A purchase adds its listed price to the bill, or nothing if it's on record as a repeat.
+- **Remainders.** N meets every remainder that the notebook works out, alone or combined. Each of
+  those has a true reason, from a mark or a factor that you bought. N is inside the notebook's
+  stretch, and on its side and lap if it names one. The count of the numbers that the remainders
+  leave is exact.
+- **Hints.** A suggested test separates at least two of the positions still possible, so buying it
+  rules one out. There is always one while two different numbers are possible. Its groups are exact,
+  and so is the most that it can leave.
+- **Guesses.** A guess is judged right exactly when it's N. A wrong one is blamed on the first piece
+  of evidence that had ruled it out, or on none if it was still possible.
+- **The bill.** It's the total of the prices of your tests, wrong guesses, hints and names, with none
+  counted twice. A repeated test or guess, a reversed difference, a mistyped line, a guess outside
+  the level and the free commands change nothing.
+- **The end.** A case ends exactly on the right guess, giving up or quitting. Only the first two of
+  those, and no other command, ask the game for its solution.
+- **Dealing.** A dealt window has three or four primes, doesn't look the same upside down and matches
+  at least its level's minimum of positions, no two of which have the same number.
 
 ## What's only tested
-- That a window's other cells are the center's neighbors, turned and never mirrored.
-- That the notebook finds the remainders that it should, and that a hint is good value.
-- The price list, recognizing repeats, dealing, par, reading commands and all of the printed text.
+- Reading commands and cell names, and putting the figures into words. That includes those worked
+  out as they're printed: the remainder of the stretch's first number, how many positions a clue
+  ruled out, the receipt, the rating and the ending's map.
+- That the notebook finds all of the remainders that it should, and that a hint is good value.
+- The prices themselves, each level's range and minimum, and par.
+- That dealing ends, and that a seed repeats its case.
+- That the briefing, the free commands and the end of input don't show N.
 - That play never crashes. Indexes and overflow are checked as the program runs, and so is the
   primality of each divisor in the notebook.
 
-test/referee.py plays whole games on every level, and checks the printed marks, answers, counts,
-remainders and hints against a spiral of its own.
+test/referee.py plays 44 whole games across the levels, with a spiral, a notebook and a bill of its
+own. It checks the briefing's figures, par, the notebook's page and the ending, and expects the exact
+reply to each test, suggestion, wrong guess and request for the names.
