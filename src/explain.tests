@@ -47,3 +47,17 @@ test "concludes with enough to work the number out" {
     "  Of those 70 numbers, the remainders alone rule out all but 1.",
   ]
 }
+
+test "a prime mark rules out a remainder by a divisor above 7" {
+  // This is normal case 85. N has a #, and B2's smallest factor is 13.
+  var notes = Notebook(:normal, Position { number: 65_983, facing: :east }.marks())
+  notes.record(:answered(:factor(6), 13))
+  expect reasons(notes).lines().last_items(3) == [
+    "  Divided by 13, N's remainder is still open.",
+    "      Not 0: N is prime.",
+    "      B2 is a multiple of 13, but how far is it from N?",
+  ]
+
+  // That's how many numbers from 3,250 to 95,481 have none of 2, 3, 5, 7 and 13 as a factor.
+  expect conclusion(notes).ends_with("rule out all but 19,460.")
+}
