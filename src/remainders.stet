@@ -67,6 +67,10 @@ fn link_to(notes: Notebook, cell: Cell, divisor: Prime) -> Link? {
     link.cell == cell and is_true_link(link, divisor, notes.suspects)
   }
 
+  claim every link: Link {
+    if link.cell == cell and is_tied(link, divisor, notes.suspects) { result == link }
+  }
+
   remainder = try notes.agreed(suspect => remainder_for_multiple(suspect, cell, divisor))
   Link { cell, remainder }
 }
@@ -76,6 +80,9 @@ fn is_multiple(notes: Notebook, cell: Cell, divisor: Prime) -> Bool? {
   claim if result is some(answer) {
     every suspect in notes.suspects { (suspect.number_in(cell) % divisor == 0) == answer }
   }
+
+  claim if is_known_non_multiple(cell, divisor, notes) { result == false }
+  claim if notes.factor_of(cell) is some(factor) and factor == divisor { result is not none }
 
   if notes.marks[cell] and divisor <= largest_small_prime { return false }
   factor = try notes.factor_of(cell)
@@ -103,12 +110,51 @@ spec fn is_shown_non_multiple(link: Link, divisor: Int, notes: Notebook) -> Bool
   }
 }
 
+// Whether the center has to leave this remainder for the cell to be a multiple, in every position.
+spec fn is_tied(link: Link, divisor: Prime, suspects: [Position]) -> Bool {
+  not suspects.is_empty() and every suspect in suspects {
+    (suspect.number - suspect.number_in(link.cell)).floor_mod(divisor) == link.remainder
+  }
+}
+
+// Whether the player can tell from the cell's mark or its bought factor that it isn't a multiple.
+spec fn is_known_non_multiple(cell: Cell, divisor: Prime, notes: Notebook) -> Bool {
+  (notes.marks[cell] or (notes.factor_of(cell) is some(factor) and factor > divisor))
+    and every suspect in notes.suspects { suspect.number_in(cell) % divisor != 0 }
+}
+
+// Whether the row has drawn what follows from this link.
+spec fn heeds(row: Row, link: Link, notes: Notebook) -> Bool {
+  if notes.factor_of(link.cell) is some(factor) and factor == row.divisor {
+    row.multiple is not none
+  } else if is_known_non_multiple(link.cell, row.divisor, notes) {
+    row.multiple is not none or any each in row.non_multiples { each.remainder == link.remainder }
+  } else {
+    true
+  }
+}
+
+// Whether the row uses every mark and bought factor whose cell's distance is known well enough.
+spec fn misses_nothing(row: Row, notes: Notebook) -> Bool {
+  every link: Link {
+    not is_tied(link, row.divisor, notes.suspects) or heeds(row, link, notes)
+  }
+}
+
 fn row_for(notes: Notebook, divisor: Prime) -> Row {
   claim result.divisor == divisor and has_reasons(result, notes)
+  claim misses_nothing(result, notes)
   claim every suspect in notes.suspects { result.allows(suspect.number) }
 
   var non_multiples = List<Link>()
   for cell in 0..window.cell_count {
+    // The cells so far have all been heeded, and none of them fixed the remainder.
+    invariant every done: Link {
+      done.cell >= cell
+        or not is_tied(done, divisor, notes.suspects)
+        or heeds(Row { divisor, multiple: none, non_multiples }, done, notes)
+    }
+
     divides = is_multiple(notes, cell, divisor) else continue
     link = link_to(notes, cell, divisor) else continue
     if divides { return Row { divisor, multiple: link, non_multiples: [] } }
@@ -124,7 +170,7 @@ pub fn rows(notes: Notebook) -> List<Row> {
     every suspect in notes.suspects { row.allows(suspect.number) }
   }
 
-  claim every row in result { has_reasons(row, notes) }
+  claim every row in result { has_reasons(row, notes) and misses_nothing(row, notes) }
 
   var divisors: List<Int> = [2, 3, 5, largest_small_prime]
   for cell in 0..window.cell_count {

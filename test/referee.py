@@ -94,10 +94,10 @@ def remainders_left(suspects, factors):
         fixed, ruled_out = set(), set()
         for cell in CELLS:
             if_multiple = {(window["N"] - window[cell]) % p for window in suspects}
-            is_marked = FACTORS[suspects[0][cell]] == suspects[0][cell]
+            is_other_prime = all(FACTORS[window[cell]] == window[cell] != p for window in suspects)
             if len(if_multiple) == 1 and factors.get(cell) == p:
                 fixed |= if_multiple
-            elif len(if_multiple) == 1 and (factors.get(cell, 0) > p or (is_marked and p <= 7)):
+            elif len(if_multiple) == 1 and (factors.get(cell, 0) > p or is_other_prime):
                 ruled_out |= if_multiple
         rows[p] = fixed or set(range(p)) - ruled_out
     return rows
