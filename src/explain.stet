@@ -34,7 +34,7 @@ fn non_multiple(notes: Notebook, link: Link, divisor: Int) -> Text {
     " is prime"
   }
 
-  "Not {link.remainder}: {term(link.cell)}{why}{distance(notes, link, divisor)}."
+  "Not {link.remainder.with_commas()}: {term(link.cell)}{why}{distance(notes, link, divisor)}."
 }
 
 // The cells whose smallest factor is the divisor.

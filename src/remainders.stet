@@ -7,9 +7,8 @@ import ./notebook { Notebook, Stretch }
 import ./primes { Prime, is_prime, is_smallest_factor }
 import ./window { Cell, Position, shows }
 
-// These get a row even if they never turn up as a factor. They're below every number in a window,
-// so none of them divides a marked cell.
-const largest_small_prime = 7
+// These get a row even if they never turn up as a factor.
+const small_primes: List<Int> = [2, 3, 5, 7]
 
 // The cell is a multiple of the row's divisor exactly when the center leaves this remainder.
 pub data Link { cell: Cell, remainder: Int }
@@ -84,7 +83,11 @@ fn is_multiple(notes: Notebook, cell: Cell, divisor: Prime) -> Bool? {
   claim if is_known_non_multiple(cell, divisor, notes) { result == false }
   claim if notes.factor_of(cell) is some(factor) and factor == divisor { result is not none }
 
-  if notes.marks[cell] and divisor <= largest_small_prime { return false }
+  // A prime is a multiple of no divisor but itself.
+  if notes.marks[cell] and notes.suspects.all(suspect => suspect.number_in(cell) != divisor) {
+    return false
+  }
+
   factor = try notes.factor_of(cell)
   if divisor > factor { none } else { divisor == factor }
 }
@@ -172,7 +175,7 @@ pub fn rows(notes: Notebook) -> List<Row> {
 
   claim every row in result { has_reasons(row, notes) and misses_nothing(row, notes) }
 
-  var divisors: List<Int> = [2, 3, 5, largest_small_prime]
+  var divisors = copy small_primes
   for cell in 0..window.cell_count {
     if notes.factor_of(cell) is some(factor) { divisors.push_unique(factor) }
   }
