@@ -100,3 +100,16 @@ test "after any moves, repeating the purchases is free and the true number wins"
   expect session.play.bill == bill
   expect session.respond("{session.play.solution().number}").text.contains("Found!")
 }
+
+test "look shows a prime's factor once it's bought" {
+  var session = sample()
+  _ = session.respond("factor c2")
+  expect session.respond("look").text == """
+            A      B      C      D      E
+      1     .      .      .      .      .
+      2     .      .  #5003      .      .
+      3     .      #     [.]     .      .
+      4     #      .      .      .      .
+      5     .      #      .      .      .
+    """
+}
