@@ -48,8 +48,9 @@ fn grid(label: fn(Cell) -> Text) -> Text {
 // The window, with the factors that have been bought written in.
 pub fn scrap(notes: Notebook) -> Text {
   grid(cell => {
-    if notes.marks[cell] { return "#" }
-    if notes.factor_of(cell) is some(factor) { "{factor}" } else { "." }
+    is_marked = notes.marks[cell]
+    factor = notes.factor_of(cell) else return if is_marked { "#" } else { "." }
+    if is_marked { "#{factor}" } else { "{factor}" }
   })
 }
 
