@@ -113,3 +113,12 @@ test "look shows a prime's factor once it's bought" {
       5     .      #      .      .      .
     """
 }
+
+test "the last hint doesn't offer the names to a player who has them" {
+  var session = sample()
+  for line in ["diff a1", "names"] { _ = session.respond(line) }
+  expect session.respond("hint").text == """
+    Only one number fits, so there is nothing left to separate.
+    Still possible: 5,002
+    """
+}
