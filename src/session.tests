@@ -122,3 +122,36 @@ test "the last hint doesn't offer the names to a player who has them" {
     Still possible: 5,002
     """
 }
+
+// Types a line, and returns what it cost.
+fn Session.charge_for(edit self, line: Str) -> Int {
+  before = @play.bill
+  _ = @respond(line)
+  @play.bill - before
+}
+
+test "whatever a hint offers costs just what it says" (
+  seed: u64,
+  moves: List<Move>,
+  wants_names: Bool,
+) {
+  set_time_limit(120s)
+  var session = Session(dealer.deal(:easy, seed))
+  for move in moves {
+    if session.respond(move.line()).is_last { return }
+  }
+
+  loop {
+    if wants_names { _ = session.respond("names") }
+    advice = session.respond("hint").text
+    if advice.strip_prefix("Try ") is some(offer) {
+      (command, _) = offer.cut(',')
+      expect advice.starts_with("Try {command}, for {coins(session.charge_for(command))}.")
+    } else {
+      price = session.charge_for("names")
+      expect advice.contains(if price > 0 { "pay {coins(price)}" } else { "Still possible" })
+      expect advice.contains("coin") == (price > 0)
+      return
+    }
+  }
+}
