@@ -112,11 +112,18 @@ fn command_for(test: Test) -> Text {
   }
 }
 
-pub fn hint(notes: Notebook, suggestion: Test?) -> Text {
-  test = suggestion else return """
-    Only one number fits, so there is nothing left to separate. Work it out from the
+fn last_hint(play: Game) -> Text {
+  verdict = "Only one number fits, so there is nothing left to separate."
+  if play.has_names { return "{verdict}\n{names(play.notebook)}" }
+  """
+    {verdict} Work it out from the
     notebook, where each new factor adds a remainder, or pay {coins(game.names_price)} for the names.
     """
+}
+
+pub fn hint(play: Game, suggestion: Test?) -> Text {
+  test = suggestion else return last_hint(play)
+  notes = play.notebook
   groups = hints.groups(test, notes.suspects)
   largest = hints.worst_case(test, notes.suspects)
   """

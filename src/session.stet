@@ -78,7 +78,7 @@ fn Session.carry_out(edit self, command: Command) -> Reply {
     :guess(number) => @guess(number)
     :hint => {
       suggestion = @play.hint()
-      Reply { text: screen.hint(@play.notebook, suggestion) }
+      Reply { text: screen.hint(@play, suggestion) }
     }
     :names => Reply { text: @names() }
     :notebook => Reply { text: screen.notebook_page(@play) }
