@@ -1,3 +1,4 @@
+import ./remainders
 import ./window { Cell, Position, cell_name }
 
 // 61 positions look like this one.
@@ -154,4 +155,20 @@ test "whatever a hint offers costs just what it says" (
       return
     }
   }
+}
+
+test "the last hint doesn't promise a remainder from every factor" {
+  var session = sample()
+  _ = session.respond("diff a1")
+  advice = session.respond("hint").text
+  known = remainders.rows(session.play.notebook)
+
+  // This is the first 3 that has been bought, but the marks had already settled that remainder.
+  expect session.respond("factor b1").text.starts_with("B1's smallest factor is 3.")
+  expect remainders.rows(session.play.notebook).map(row => row.options())
+    == known.map(row => row.options())
+  expect advice == """
+    Only one number fits, so there is nothing left to separate. Work it out from the
+    notebook, where another factor may add a remainder, or pay 4 coins for the names.
+    """
 }
