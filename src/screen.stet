@@ -117,7 +117,7 @@ fn last_hint(play: Game) -> Text {
   if play.has_names { return "{verdict}\n{names(play.notebook)}" }
   """
     {verdict} Work it out from the
-    notebook, where each new factor adds a remainder, or pay {coins(game.names_price)} for the names.
+    notebook, where another factor may add a remainder, or pay {coins(game.names_price)} for the names.
     """
 }
 
