@@ -167,6 +167,10 @@ fn row_for(notes: Notebook, divisor: Prime) -> Row {
   Row { divisor, multiple: none, non_multiples }
 }
 
+spec fn has_row(known: [Row], divisor: Int) -> Bool {
+  any row in known { row.divisor == divisor }
+}
+
 // One row for each small prime and each factor that has been bought, in order.
 pub fn rows(notes: Notebook) -> List<Row> {
   claim every row in result {
@@ -174,9 +178,17 @@ pub fn rows(notes: Notebook) -> List<Row> {
   }
 
   claim every row in result { has_reasons(row, notes) and misses_nothing(row, notes) }
+  claim every prime in [2, 3, 5, 7] { has_row(result, prime) }
+  claim every cell in 0..window.cell_count {
+    if notes.factor_of(cell) is some(factor) { has_row(result, factor) }
+  }
 
   var divisors = copy small_primes
   for cell in 0..window.cell_count {
+    invariant every done in 0..cell {
+      if notes.factor_of(done) is some(factor) { divisors.has(factor) }
+    }
+
     if notes.factor_of(cell) is some(factor) { divisors.push_unique(factor) }
   }
 
@@ -187,6 +199,8 @@ pub fn rows(notes: Notebook) -> List<Row> {
 // since the remainder is then the number itself.
 pub fn combined(notes: Notebook) -> Congruence {
   claim every suspect in notes.suspects { holds(result, suspect.number) }
+  claim result.modulus > notes.level.last
+    or every row in rows(notes) { row.options().size != 1 or result.modulus % row.divisor == 0 }
 
   var known = Congruence { remainder: 0, modulus: 1 }
   for row in rows(notes) {
