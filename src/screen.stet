@@ -114,7 +114,7 @@ fn command_for(test: Test) -> Text {
 
 fn last_hint(play: Game) -> Text {
   verdict = "Only one number fits, so there is nothing left to separate."
-  if play.has_names { return "{verdict}\n{names(play.notebook)}" }
+  if play.has_names { return "{verdict}\n{names(play)}" }
   """
     {verdict} Work it out from the
     notebook, where another factor may add a remainder, or pay {coins(game.names_price)} for the names.
@@ -122,6 +122,12 @@ fn last_hint(play: Game) -> Text {
 }
 
 pub fn hint(play: Game, suggestion: Test?) -> Text {
+  // A suggestion is shown only once it's on the bill.
+  proved require match suggestion {
+    some(test) => play.hints_given.has(test) and hints.separates(test, play.notebook.suspects)
+    none => hints.is_one_number(play.notebook.suspects)
+  }
+
   test = suggestion else return last_hint(play)
   notes = play.notebook
   groups = hints.groups(test, notes.suspects)
@@ -132,8 +138,11 @@ pub fn hint(play: Game, suggestion: Test?) -> Text {
     """
 }
 
-pub fn names(notes: Notebook) -> Text {
-  "Still possible: {notes.suspects.map(suspect => suspect.number.with_commas()).join("  ")}"
+pub fn names(play: Game) -> Text {
+  proved require play.has_names
+
+  numbers = play.notebook.suspects.map(suspect => suspect.number.with_commas())
+  "Still possible: {numbers.join("  ")}"
 }
 
 // What the latest clue did, with the notebook's conclusion if that has changed.
@@ -188,7 +197,7 @@ pub fn notebook_page(play: Game) -> Text {
     explain.reasons(play.notebook),
     "ALL TOGETHER\n{explain.conclusion(play.notebook)}",
   ]
-  if play.has_names { sections.push(names(play.notebook)) }
+  if play.has_names { sections.push(names(play)) }
   sections.join("\n\n")
 }
 

@@ -115,7 +115,7 @@ fn Session.guess(edit self, number: Int) -> Reply {
 }
 
 fn Session.names(edit self) -> Text {
-  if @play.buy_names() { return screen.names(@play.notebook) }
+  if @play.buy_names() { return screen.names(@play) }
   "There are too many to name. Narrow them down to {game.max_names} first."
 }
 
