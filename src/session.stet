@@ -90,6 +90,11 @@ fn Session.carry_out(edit self, command: Command) -> Reply {
 }
 
 fn Session.buy(edit self, test: Test) -> Text {
+  // The answer that's put into words is the true one.
+  claim before screen.clue_text(clue) {
+    clue == :answered(test, test.answer_at((old @play).solution()))
+  }
+
   before = @play.notebook
   answer = screen.clue_text(:answered(test, @play.buy(test)))
   if before.has_answer(test) { return "{answer}. You knew that already, so it's free." }
@@ -97,6 +102,11 @@ fn Session.buy(edit self, test: Test) -> Text {
 }
 
 fn Session.guess(edit self, number: Int) -> Reply {
+  // A wrong guess is explained from the notebook as it was, so it's never blamed on itself.
+  claim before screen.wrong_guess(notes, tried) {
+    identical(notes, old @play.notebook) and tried == number
+  }
+
   level = @play.notebook.level
   if not (window.first_center <= number <= level.last) {
     return Reply { text: "N is a number from {screen.range(level)}. There's no charge for that." }
