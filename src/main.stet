@@ -2,9 +2,13 @@
 import cli
 import io
 import ./dealer
+import ./game { Game }
 import ./levels { Level }
 import ./screen
 import ./session { Session }
+
+// Nothing else asks for the true position, and carry_out does so only on a win or giving up.
+claim never uses Game.solution except [Session.carry_out]
 
 // Find out where you are standing on the prime spiral.
 data Options {
@@ -16,6 +20,11 @@ Options is cli.Cli { level as "-l --level", case as "-c --case NUMBER" }
 
 // Plays until the case is closed or the input ends.
 fn play(level: Level, seed: u64) {
+  // No line is played once the case has ended.
+  claim before Session.respond(_, _) {
+    every Session.respond(_, _) returned reply { not reply.is_last }
+  }
+
   dealt = dealer.deal(level, seed)
   var session = Session(dealt), input = io.stdin()
   Console.print("{screen.briefing(dealt.notebook, seed, session.par)}\n")
