@@ -172,3 +172,18 @@ test "the last hint doesn't promise a remainder from every factor" {
     notebook, where another factor may add a remainder, or pay 4 coins for the names.
     """
 }
+
+test "help lists the price that each command is charged" {
+  (listed, line) = each(
+    ("factor B2", "factor b1"),
+    ("diff B2 D4", "diff b2 d4"),
+    ("hint", "hint"),
+    ("names", "names"),
+    ("guess 4321", "guess 4321"),
+  )
+  var session = sample()
+  help = session.respond("help").text
+  if line == "names" { _ = session.respond("diff a1") }
+  expect help.contains("  {listed.pad_end(15)}{session.charge_for(line)}   ")
+  expect help.contains("({coins(session.charge_for("factor c2"))} if it's a prime)")
+}
