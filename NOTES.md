@@ -8,6 +8,9 @@
 - **Does the notebook name the positions that are left?** Not for free, or there would be nothing
   for the player to work out. It gives their count, their stretch of the spiral and the remainders.
 - **What is "turned sideways"?** Any number of quarter turns. The window is never mirrored.
+- **May par depend on where I really stand?** It does, since it's the price of following the hints
+  from there, and the briefing prints it. So it's a faint clue, and one that the notebook doesn't
+  use. The alternative is to average it over all of the look-alikes, or to show it only at the end.
 
 ## Rules that must always hold
 1. A cell is marked exactly when its number is prime.
@@ -29,6 +32,9 @@
   mistyped line, a guess outside the level's range, and a hint when there's no test to suggest.
 - A test that's new is charged for even if it rules nothing out, since it can still add a remainder.
 - A wrong guess rules that number out, and is told which evidence, if any, had already done so.
-- Once the names are bought, the notebook keeps showing them.
+- Once the names are bought, the notebook keeps showing them, and so does a hint with no test to
+  suggest.
+- A prime mark rules out a remainder by every divisor in the notebook, except that prime itself.
+- On the scrap, a prime whose factor was bought keeps its mark, as in #5003.
 - A win or giving up reveals the position. Quitting or the end of input doesn't. All exit with 0.
 - Commands may be in either case, N can stand for C3, and a bare number is a guess.

@@ -59,6 +59,9 @@ They cover the calls that return, so they don't rule out a crash.
   those has a true reason, from a mark or a factor that you bought. N is inside the notebook's
   stretch, and on its side and lap if it names one. The count of the numbers that the remainders
   leave is exact.
+- **No remainder is missed.** There's a row for 2, 3, 5, 7 and each factor that you bought. It uses
+  every mark and bought factor whose cell's distance from N is known up to that divisor. Every row
+  that leaves one remainder is combined, until the modulus is beyond the level.
 - **Hints.** A suggested test separates at least two of the positions still possible, so buying it
   rules one out. There is always one while two different numbers are possible. Its groups are exact,
   and so is the most that it can leave.
@@ -66,9 +69,11 @@ They cover the calls that return, so they don't rule out a crash.
   of evidence that had ruled it out, or on none if it was still possible.
 - **The bill.** It's the total of the prices of your tests, wrong guesses, hints and names, with none
   counted twice. A repeated test or guess, a reversed difference, a mistyped line, a guess outside
-  the level and the free commands change nothing.
-- **The end.** A case ends exactly on the right guess, giving up or quitting. Only the first two of
-  those, and no other command, ask the game for its solution.
+  the level and the free commands change nothing. The reply that gives a hint, or the list of
+  names, is made only once it's on the bill.
+- **The end.** Of all the lines that you can type, just the right guess, giving up and quitting end
+  a case, and no line is played after that. Nothing in the program but the first two of those asks
+  the game for its solution.
 - **Dealing.** A dealt window has three or four primes, doesn't look the same upside down and matches
   at least its level's minimum of positions, no two of which have the same number.
 
@@ -76,10 +81,11 @@ They cover the calls that return, so they don't rule out a crash.
 - Reading commands and cell names, and putting the figures into words. That includes those worked
   out as they're printed: the remainder of the stretch's first number, how many positions a clue
   ruled out, the receipt, the rating and the ending's map.
-- That the notebook finds all of the remainders that it should, and that a hint is good value.
+- That each reply has the figures that were worked out for it, and no others.
+- That the notebook names N's side as soon as it can, and that a hint is good value.
 - The prices themselves, each level's range and minimum, and par.
 - That dealing ends, and that a seed repeats its case.
-- That the briefing, the free commands and the end of input don't show N.
+- That the briefing, the free commands and the end of input don't give N away by other means.
 - That play never crashes. Indexes and overflow are checked as the program runs, and so is the
   primality of each divisor in the notebook.
 
