@@ -1,16 +1,9 @@
 # Notes
 
 ## Open questions about the spec
-- **May a player buy the smallest factor of a prime?** It's the cell's own number, so it nearly gives
-  the answer away. It's sold, since the spec makes no exception, but at a much higher price.
-- **Does the notebook read the prime marks, or only the tests?** It reads both, so a position is
-  "still possible" only if it fits everything that the player has seen.
-- **Does the notebook name the positions that are left?** Not for free, or there would be nothing
-  for the player to work out. It gives their count, their stretch of the spiral and the remainders.
-- **What is "turned sideways"?** Any number of quarter turns. The window is never mirrored.
-- **May par depend on where I really stand?** It does, since it's the price of following the hints
-  from there, and the briefing prints it. So it's a faint clue, and one that the notebook doesn't
-  use. The alternative is to average it over all of the look-alikes, or to show it only at the end.
+- **What if two games play one tour's file at once?** The ticket doesn't say. The first to move
+  goes on. The other exits with 1 at its next change, since saving that would erase a move that was
+  answered. The alternative is to lock the file, and refuse the second game as it starts.
 
 ## Rules that must always hold
 1. A cell is marked exactly when its number is prime.
@@ -21,13 +14,24 @@
    suggest as long as two different numbers are possible.
 6. I win exactly when I name the number at the center.
 7. I pay only the listed price, and never twice for the same answer.
+8. In a tour, my purse is never below 0, and changes only by pars, listed prices and lost cases.
+9. However I stop a tour, even by killing the game, I can resume with every move that I saw answered.
+   Resuming refunds nothing, charges nothing twice and changes no later reply.
+10. A tour's file tells no more about the open case than I've been shown.
+11. Rules 1 to 7 hold in each case of a tour.
 
 ## Other rules
 - The spiral has 2 to the east of 1, and winds counterclockwise. Lap k ends with (2k + 1)².
+- "Turned sideways" is any number of quarter turns. The window is never mirrored.
 - N is at least 100, so the number 1, which has no smallest factor, is never in the window.
 - A dealt window has three or four primes, and doesn't look the same upside down. At least 8
   positions match it on easy, 100 on normal and 500 on hard.
-- Coins never run out. Finishing under par earns three stars, at par two, and over par one.
+- A position is still possible only if it fits the prime marks as well as the tests. For free, the
+  notebook gives the count of those, their stretch and the remainders, but not their names.
+- Par is the price of following the hints from where I really stand, so it's a faint clue. The
+  notebook doesn't use it.
+- Outside a tour, coins never run out.
+- Finishing under par earns three stars, at par two, and over par one.
 - Repeating a test, a reversed difference, a hint, a wrong guess or the names is free. So are a
   mistyped line, a guess outside the level's range, and a hint when there's no test to suggest.
 - A test that's new is charged for even if it rules nothing out, since it can still add a remainder.
@@ -38,3 +42,17 @@
 - On the scrap, a prime whose factor was bought keeps its mark, as in #5003.
 - A win or giving up reveals the position. Quitting or the end of input doesn't. All exit with 0.
 - Commands may be in either case, N can stand for C3, and a bare number is a guess.
+
+## Other rules of a tour
+- Tour T is cases 10T+1 to 10T+5. Each adds its par to the purse once, as it opens.
+- Spent, par and the rating are for one case alone. Only a receipt's purse is the tour's.
+- A test, a hint or the names at more than the purse holds is refused, and changes nothing. Whatever
+  is free stays free on an empty purse, and a hint may suggest a test that I can't pay for.
+- Giving up loses the case, and so does a wrong guess that I can't pay for. Both reveal the position,
+  empty the purse and add nothing to Spent.
+- A new tour, and each change to it, is saved before anything about it is printed. Nothing else
+  writes the file.
+- Resuming shows the present purse, the briefing as it first was and the notebook. A finished tour
+  shows just its score.
+- `--tour` with `--level`, a T out of range or a T other than the saved tour's exits with 2. A file
+  that can't be read or written, or isn't a tour that play could have reached, exits with 1.
