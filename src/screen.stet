@@ -232,6 +232,11 @@ pub fn reveal_position(truth: Position) -> Text {
     """
 }
 
+pub fn receipt(paid: Int, bill: Int, par: Int, purse: Int? = none) -> Text {
+  balance = if purse is some(left) { ", purse {left}" } else { "" }
+  "[Paid {coins(paid)}. Spent {bill}, par {par}{balance}.]"
+}
+
 pub fn rating(bill: Int, par: Int) -> Text {
   if bill < par {
     return "*** Master detective: {coins(bill)}, {par - bill} under par."

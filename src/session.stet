@@ -3,10 +3,10 @@ import ./clues { Test }
 import ./commands { Command }
 import ./dealer
 import ./game { Game, has_learned }
-import ./screen { coins }
+import ./screen
 import ./window
 
-pub type Session { play: Game, pub readonly par: Int }
+pub type Session { pub readonly play: Game, pub readonly par: Int }
 
 pub data Reply { text: Text, is_last: Bool = false }
 
@@ -60,13 +60,14 @@ pub fn Session.respond(edit self, line: [u8]) -> Reply {
   bill_before = @play.bill
   var reply = @carry_out(command)
   if @play.bill > bill_before {
-    reply.text.add("\n[Paid {coins(@play.bill - bill_before)}. Spent {@play.bill}, par {@par}.]")
+    reply.text.add("\n{screen.receipt(@play.bill - bill_before, @play.bill, @par)}")
   }
 
   reply
 }
 
-fn Session.carry_out(edit self, command: Command) -> Reply {
+// The reply has no receipt.
+pub fn Session.carry_out(edit self, command: Command) -> Reply {
   claim @par == old @par and is_outcome(command, old @play, @play)
   claim result.is_last == ends_the_case(command, old @play)
 
@@ -84,7 +85,7 @@ fn Session.carry_out(edit self, command: Command) -> Reply {
     :notebook => Reply { text: screen.notebook_page(@play) }
     :look => Reply { text: screen.scrap(@play.notebook) }
     :help => Reply { text: screen.help() }
-    :give_up => @close("N was {@play.solution().number.with_commas()}.")
+    :give_up => @concede()
     :quit => Reply { text: "The case stays open.", is_last: true }
   }
 }
@@ -127,6 +128,11 @@ fn Session.guess(edit self, number: Int) -> Reply {
 fn Session.names(edit self) -> Text {
   if @play.buy_names() { return screen.names(@play) }
   "There are too many to name. Narrow them down to {game.max_names} first."
+}
+
+// The reply to giving up, with `excuse` at the start of its last line.
+pub fn Session.concede(self, excuse: Str = "") -> Reply {
+  @close("{excuse}N was {@play.solution().number.with_commas()}.")
 }
 
 // The verdict comes last, so that the picture doesn't push it off the screen.

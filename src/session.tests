@@ -1,4 +1,5 @@
 import ./remainders
+import ./screen { coins }
 import ./window { Cell, Position, cell_name }
 
 // 61 positions look like this one.

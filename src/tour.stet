@@ -1,0 +1,89 @@
+// Five cases in a row, all paid for from one purse.
+import ./commands { Command }
+import ./dealer
+import ./levels { Level }
+import ./screen { coins }
+import ./session { Reply, Session }
+
+pub const last_number = 999_999
+pub type Number = Int where 0 <= it <= last_number
+
+const case_count = 5
+const route: [Level; case_count] = [:easy, :easy, :normal, :normal, :hard]
+const starting_purse = 5
+
+type Status = solved | lost
+
+data Standing { status: Status, spent: Int, par: Int }
+
+// The briefing is kept, since it describes the case as it was dealt.
+data Case { session: Session, briefing: Text }
+
+pub type Tour {
+  pub readonly number: Number,
+  purse: Int,
+  closed: List<Standing> = [],
+  latest: Case,  // It's open until the tour is finished.
+}
+
+fn deal_case(number: Number, index: Int) -> Case {
+  seed = u64(10 * number + index + 1)
+  session = Session(dealer.deal(route[index], seed))
+  Case { briefing: screen.briefing(session.play.notebook, seed, session.par), session }
+}
+
+pub fn Tour.new(number: Number) -> Tour {
+  first = deal_case(number, 0)
+  Tour { number, purse: starting_purse + first.session.par, latest: first }
+}
+
+pub fn Tour.is_finished(self) -> Bool { @closed.size == case_count }
+
+pub fn Tour.opening(self) -> Text {
+  "TOUR {@number}, case {@closed.size + 1} of {case_count}, purse {@purse}\n{@latest.briefing}"
+}
+
+// The reply is the last if the player quits or the tour is finished.
+pub fn Tour.respond(edit self, line: [u8]) -> Reply {
+  require not @is_finished()
+
+  command = commands.parse(line) catch mistake { return Reply { text: mistake.message } }
+  @carry_out(command)
+}
+
+// Tries the command on a copy of the case, so that the price and the reply are just those of a
+// single case. The copy is kept only if the purse can pay.
+fn Tour.carry_out(edit self, command: Command) -> Reply {
+  var trial = copy @latest.session
+  reply = trial.carry_out(command)
+  if reply.is_last and command != :quit {
+    return @close_case(if command == :give_up { :lost } else { :solved }, reply.text)
+  }
+
+  price = trial.play.bill - @latest.session.play.bill
+  if price == 0 { return reply }
+  if price > @purse {
+    if command is :guess(number) {
+      excuse = "N is not {number.with_commas()}, and you can't pay for the guess. "
+      return @close_case(:lost, @latest.session.concede(excuse).text)
+    }
+
+    return Reply { text: "That costs {coins(price)}, and your purse holds {@purse}." }
+  }
+
+  @purse -= price
+  receipt = screen.receipt(price, trial.play.bill, trial.par, @purse)
+  @latest.session = trial
+  Reply { text: "{reply.text}\n{receipt}" }
+}
+
+// Opens the next case too, if there is one.
+fn Tour.close_case(edit self, status: Status, ending: Str) -> Reply {
+  @closed.push(Standing { status, spent: @latest.session.play.bill, par: @latest.session.par })
+  if status == :lost { @purse = 0 }
+  if @is_finished() { return Reply { text: ending, is_last: true } }
+
+  @latest = deal_case(@number, @closed.size)
+  @purse += @latest.session.par
+  Reply { text: "{ending}\n\n{@opening()}" }
+}

@@ -1,0 +1,89 @@
+// In tour 12, N is 4,938 and then 4,896, and the first three pars are 6, 6 and 7.
+fn after(lines: [Str]) -> Tour {
+  var tour = Tour(12)
+  for line in lines { _ = tour.respond(line) }
+  tour
+}
+
+test "a tour opens with 5 coins and its first par, above the case's own briefing" {
+  single = Session(dealer.deal(:easy, 121))
+  expect Tour(12).opening()
+    == "TOUR 12, case 1 of 5, purse 11\n{screen.briefing(single.play.notebook, 121, 6)}"
+}
+
+test "every charge comes out of the purse, down to the last coin" {
+  var tour = Tour(12)
+  expect tour.respond("hint").text.ends_with("\n[Paid 1 coin. Spent 1, par 6, purse 10.]")
+  expect tour.respond("diff a1").text.ends_with("\n[Paid 3 coins. Spent 4, par 6, purse 7.]")
+  expect tour.respond("names").text.ends_with("\n[Paid 4 coins. Spent 8, par 6, purse 3.]")
+  expect tour.respond("4700").text.ends_with("\n[Paid 3 coins. Spent 11, par 6, purse 0.]")
+}
+
+// These empty the purse, and leave a few positions to tell apart.
+const wasted: [Str] = ["100", "101", "102", "factor a2", "factor a4"]
+
+test "what the purse can't pay for is refused, and changes nothing" {
+  (line, price) = each(
+    ("factor b1", "1 coin"),
+    ("factor c2", "12 coins"),
+    ("diff a1", "3 coins"),
+    ("hint", "1 coin"),
+    ("names", "4 coins"),
+  )
+  var tour = after(wasted)
+  expect tour.respond(line) == Reply { text: "That costs {price}, and your purse holds 0." }
+  expect tour == after(wasted)
+}
+
+test "what's free in a single case gets the same reply on an empty purse" {
+  (spending, lines) = each(
+    (
+      "diff a1,names,4700,hint,f a2",
+      "diff n a1,f a2,names,hint,4700,99,10001,notebook,look,x,quit",
+    ),
+    ("100,101,102,f a2,hint", "hint"),
+  )
+  var tour = Tour(12), single = Session(dealer.deal(:easy, 121))
+  for line in spending.split(',') {
+    _ = tour.respond(line)
+    _ = single.respond(line)
+  }
+
+  expect tour.purse == 0
+  for line in lines.split(',') { expect tour.respond(line) == single.respond(line) }
+}
+
+test "too many to name is still the answer when the names couldn't be paid for" {
+  var tour = after(["give up", "give up", "100", "101"])
+  expect tour.purse == 1 and tour.respond("names").text.starts_with("There are too many to name.")
+}
+
+test "a right guess wins on any purse, and what's left carries over" {
+  var tour = after(["hint"])
+  expect tour.respond("4938").text
+    .contains("1 coin, 5 under par.\n\nTOUR 12, case 2 of 5, purse 16\nLOST ON THE SPIRAL")
+  expect tour.respond("diff a1").text.ends_with("[Paid 3 coins. Spent 3, par 6, purse 13.]")
+
+  tour = after(wasted)
+  expect tour.respond("4938").text.contains("5 over par.\n\nTOUR 12, case 2 of 5, purse 6\n")
+}
+
+test "giving up, or a wrong guess that can't be paid for, loses the case and the purse" {
+  var quitter = after(wasted[..3]), guesser = after(wasted[..3])
+  ending = quitter.respond("give up").text
+  expect ending.contains("\n\nN was 4,938.\n\nTOUR 12, case 2 of 5, purse 6\n")
+  expect guesser.respond("4700").text
+    == ending.replace("N was", "N is not 4,700, and you can't pay for the guess. N was")
+  expect guesser.closed == [Standing { status: :lost, spent: 9, par: 6 }]
+}
+
+test "the last tour's five cases rise in level, and only the fifth ends it" {
+  set_time_limit(120s)
+  var tour = Tour(999_999)
+  for index, level in ["easy", "easy", "normal", "normal", "hard"] {
+    expect tour.opening().contains("{level} case 999999{index + 1},")
+    expect tour.respond("give up").is_last == (index == 4)
+  }
+
+  expect tour.is_finished() and tour.purse == 0
+}
