@@ -2,7 +2,17 @@
 import ./clues { Test }
 import ./window { Cell }
 
-pub type Command = buy(Test) | guess(Int) | hint | names | notebook | look | help | give_up | quit
+pub type Command =
+  | buy(Test)
+  | guess(Int)
+  | hint
+  | names
+  | notebook
+  | look
+  | help
+  | score
+  | give_up
+  | quit
 
 pub table Mistake | message: Str {
   unknown         | "I don't know that command. Type help for the list."
@@ -48,6 +58,7 @@ pub fn parse(line: [u8]) -> Command {
     ["notebook" | "notes" | "n"] => :notebook
     ["look" | "l"] => :look
     ["help" | "h" | "?"] => :help
+    ["score"] => :score
     ["give", "up"] => :give_up
     ["quit" | "q" | "exit"] => :quit
     [word] => :guess(parse_number(word) else fail Mistake.unknown)

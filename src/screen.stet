@@ -73,7 +73,13 @@ pub fn briefing(notes: Notebook, seed: u64, par: Int) -> Text {
     """
 }
 
-pub fn help() -> Text {
+pub fn help(is_tour: Bool = false) -> Text {
+  score = if is_tour {
+    "\n  score              the tour's cases so far, and your purse"
+  } else {
+    ""
+  }
+
   """
     The counting numbers wind outward in a square spiral, with north at the top:
 
@@ -88,7 +94,7 @@ pub fn help() -> Text {
       names          {game.names_price}   the numbers still possible, once there are {game.max_names} or fewer
       guess 4321     {game.wrong_guess_price}   if it's wrong, and free if it's right
       notebook           what you know, and what it rules out
-      look               the scrap, with the factors you have bought
+      look               the scrap, with the factors you have bought{score}
       give up, quit      with the answer, or without
 
     f, d, g, n and l are short for factor, diff, guess, notebook and look.

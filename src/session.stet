@@ -85,6 +85,7 @@ pub fn Session.carry_out(edit self, command: Command) -> Reply {
     :notebook => Reply { text: screen.notebook_page(@play) }
     :look => Reply { text: screen.scrap(@play.notebook) }
     :help => Reply { text: screen.help() }
+    :score => Reply { text: commands.Mistake.unknown.message }  // Only a tour has one.
     :give_up => @concede()
     :quit => Reply { text: "The case stays open.", is_last: true }
   }

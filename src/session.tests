@@ -188,3 +188,9 @@ test "help lists the price that each command is charged" {
   expect help.contains("  {listed.pad_end(15)}{session.charge_for(line)}   ")
   expect help.contains("({coins(session.charge_for("factor c2"))} if it's a prime)")
 }
+
+test "a single case has no score" {
+  var session = sample()
+  expect session.respond("score") == session.respond("dance")
+  expect not session.respond("help").text.contains("score")
+}

@@ -12,7 +12,7 @@ const case_count = 5
 const route: [Level; case_count] = [:easy, :easy, :normal, :normal, :hard]
 const starting_purse = 5
 
-type Status = solved | lost
+type Status = open | solved | lost
 
 data Standing { status: Status, spent: Int, par: Int }
 
@@ -32,6 +32,10 @@ fn deal_case(number: Number, index: Int) -> Case {
   Case { briefing: screen.briefing(session.play.notebook, seed, session.par), session }
 }
 
+fn Case.standing(self, status: Status) -> Standing {
+  Standing { status, spent: @session.play.bill, par: @session.par }
+}
+
 pub fn Tour.new(number: Number) -> Tour {
   first = deal_case(number, 0)
   Tour { number, purse: starting_purse + first.session.par, latest: first }
@@ -41,6 +45,19 @@ pub fn Tour.is_finished(self) -> Bool { @closed.size == case_count }
 
 pub fn Tour.opening(self) -> Text {
   "TOUR {@number}, case {@closed.size + 1} of {case_count}, purse {@purse}\n{@latest.briefing}"
+}
+
+fn Tour.score(self) -> Text {
+  var standings = copy @closed
+  if not @is_finished() { standings.push(@latest.standing(:open)) }
+
+  var text = "TOUR {@number}\n"
+  for index, Standing { status, spent, par } in standings {
+    text.add("{index + 1}. {route[index].name}: {status.name}, spent {spent}, par {par}\n")
+  }
+
+  solved = @closed.count(standing => standing.status == :solved)
+  "{text}Solved {solved} of {case_count}, purse {@purse}."
 }
 
 // The reply is the last if the player quits or the tour is finished.
@@ -54,6 +71,9 @@ pub fn Tour.respond(edit self, line: [u8]) -> Reply {
 // Tries the command on a copy of the case, so that the price and the reply are just those of a
 // single case. The copy is kept only if the purse can pay.
 fn Tour.carry_out(edit self, command: Command) -> Reply {
+  if command == :score { return Reply { text: @score() } }
+  if command == :help { return Reply { text: screen.help(is_tour: true) } }
+
   var trial = copy @latest.session
   reply = trial.carry_out(command)
   if reply.is_last and command != :quit {
@@ -79,9 +99,11 @@ fn Tour.carry_out(edit self, command: Command) -> Reply {
 
 // Opens the next case too, if there is one.
 fn Tour.close_case(edit self, status: Status, ending: Str) -> Reply {
-  @closed.push(Standing { status, spent: @latest.session.play.bill, par: @latest.session.par })
+  @closed.push(@latest.standing(status))
   if status == :lost { @purse = 0 }
-  if @is_finished() { return Reply { text: ending, is_last: true } }
+  if @is_finished() {
+    return Reply { text: "{ending}\n\n{@score()}", is_last: true }
+  }
 
   @latest = deal_case(@number, @closed.size)
   @purse += @latest.session.par

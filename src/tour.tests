@@ -87,3 +87,28 @@ test "the last tour's five cases rise in level, and only the fifth ends it" {
 
   expect tour.is_finished() and tour.purse == 0
 }
+
+test "the score is free, shows the cases opened so far, and follows the fifth" {
+  set_time_limit(120s)
+  var tour = after(["diff a1", "4938", "hint", "give up", "hint"])
+  expect tour.respond("SCORE").text == """
+    TOUR 12
+    1. easy: solved, spent 3, par 6
+    2. easy: lost, spent 1, par 6
+    3. normal: open, spent 1, par 7
+    Solved 1 of 5, purse 6.
+    """
+  for _ in 0..2 { _ = tour.respond("give up") }
+  ending = tour.respond("give up").text
+  expect ending.ends_with(".\n\n{tour.score()}") and ending.ends_with("Solved 1 of 5, purse 0.")
+  expect not tour.score().contains("open") and tour.score().contains("\n5. hard: lost, spent 0,")
+}
+
+test "help lists the score, and is otherwise as in a single case" {
+  var tour = Tour(12)
+  var lines = tour.respond("help").text.lines().map(line => "{line}")
+  _ = lines.remove(
+    lines.find_where(line => line.starts_with("  score  ")) else panic("it's listed")
+  )
+  expect lines.join("\n") == screen.help()
+}
