@@ -14,6 +14,15 @@ pub type Command =
   | give_up
   | quit
 
+// Whether `parse` could have returned this command.
+pub fn Command.can_be_typed(self) -> Bool {
+  match self {
+    :buy(:difference(a, b)) => a != b
+    :guess(number) => number >= 0
+    else => true
+  }
+}
+
 pub table Mistake | message: Str {
   unknown         | "I don't know that command. Type help for the list."
   bad_cell        | "Name a cell by its column and row, from A1 to E5, or N for the center."

@@ -1,3 +1,5 @@
+import ./window { Cell, cell_name }
+
 // In tour 12, N is 4,938 and then 4,896, and the first three pars are 6, 6 and 7.
 fn after(lines: [Str]) -> Tour {
   var tour = Tour(12)
@@ -111,4 +113,63 @@ test "help lists the score, and is otherwise as in a single case" {
     lines.find_where(line => line.starts_with("  score  ")) else panic("it's listed")
   )
   expect lines.join("\n") == screen.help()
+}
+
+test "the record has just the commands that changed the tour" {
+  tour = after(["f c2", "hint", "hint", "look", "x", "99", "4700", "4700", "score", "4938", "quit"])
+  expect tour.record == Record { tour: 12, moves: [:hint, :guess(4700), :guess(4938)] }
+}
+
+test "the recap has the present purse, the first briefing and then the notebook" {
+  var tour = after(["factor b1", "names"])
+  expect tour.recap()
+    == "{Tour(12).opening().replace("purse 11", "purse 6")}\n\n{tour.respond("notebook").text}"
+}
+
+test "a record that play couldn't have left is refused" {
+  set_time_limit(120s)
+  moves = each<List<Command>>(
+    [:look],
+    [:score],
+    [:quit],
+    [:hint, :hint],
+    [:guess(99)],
+    [:guess(Int.min_value())],
+    [:guess(4700), :guess(4700)],
+    [:buy(:factor(7))],
+    [:buy(:difference(3, 3))],
+    [:buy(:difference(0, 1)), :buy(:difference(1, 0))],
+    [:give_up, :give_up, :names],
+    List.filled(6, Command.give_up),
+  )
+  expect Tour.replay(Record { tour: 12, moves }) is none
+}
+
+type Move = factor(Cell) | diff(Cell, Cell) | guess(u16) | win | hint | names | score | give_up
+
+fn Move.line(self, tour: Tour) -> Text {
+  match self {
+    :factor(cell) => "factor {cell_name(cell)}"
+    :diff(a, b) => "diff {cell_name(a)} {cell_name(b)}"
+    :guess(number) => "guess {number}"
+    :win => "guess {tour.latest.session.play.solution().number}"
+    :hint => "hint"
+    :names => "names"
+    :score => "score"
+    :give_up => "give up"
+  }
+}
+
+test "after any moves, replaying the record gives the very same tour" (
+  number: Number,
+  moves: List<Move>,
+) {
+  set_time_limit(120s)
+  var tour = Tour(number)
+  for move in moves {
+    // Later cases are slow to deal.
+    if tour.closed.size < 2 { _ = tour.respond(move.line(tour)) }
+  }
+
+  expect Tour.replay(tour.record) == tour
 }
