@@ -4,19 +4,27 @@ import io
 import ./dealer
 import ./game { Game }
 import ./levels { Level }
+import ./saved_tour { SavedTour }
 import ./screen
 import ./session { Session }
+import ./tour { Tour }
 
-// Nothing else asks for the true position, and carry_out does so only on a win or giving up.
-claim never uses Game.solution except [Session.carry_out]
+// Nothing else asks for the true position, and these two do so only as a case is won or lost.
+claim never uses Game.solution except [Session.carry_out, Session.concede]
+claim never uses Session.concede except [Session.carry_out, Tour.carry_out]
 
 // Find out where you are standing on the prime spiral.
 data Options {
-  level: Level = :normal,  // how much of the spiral you may be lost in
-  case: u64?,              // which case to play, if not a random one
+  level: Level?,    // how much of the spiral you may be lost in, if not normal
+  case: u64?,       // which case or tour to play, if not a random one
+  file: cli.File?,  // play five cases on one purse, and keep them in FILE
 }
+  where file is none or level is none, "--tour can't be used with --level",
+    file is none or (case else 0) <= tour.last_number, "a tour's --case has to be from 0 to 999,999"
 
-Options is cli.Cli { level as "-l --level", case as "-c --case NUMBER" }
+Options is cli.Cli {
+  level as "-l --level", case as "-c --case NUMBER", file as "--tour FILE"
+}
 
 // Plays until the case is closed or the input ends.
 fn play(level: Level, seed: u64) {
@@ -36,9 +44,50 @@ fn play(level: Level, seed: u64) {
   }
 }
 
+// Plays until the tour is finished, the player quits or the input ends.
+fn play_tour(take saved: SavedTour, greeting: Str) {
+  var input = io.stdin()
+  Console.print("{greeting}\n")
+  while not saved.tour.is_finished() and input.read_line() is some(line) {
+    if line.trim().is_empty() { continue }
+    reply = saved.respond(line)
+    Console.print("{reply.text}\n")
+    if reply.is_last { return }
+  }
+}
+
+// Resumes the tour in the file, or starts one there.
+fn take_tour(path: Path, wanted: tour.Number?) {
+  saved = SavedTour.load(path) else {
+    started = SavedTour.start(path, wanted else Random.below(tour.last_number + 1))
+    return play_tour(started, started.tour.opening())
+  }
+
+  number = saved.tour.record.tour
+  if wanted is some(other) and other != number {
+    fail cli.invalid("spiral", "--case is {other}, but the saved tour is {number}")
+  }
+
+  play_tour(saved, saved.tour.recap())
+}
+
+fn run() {
+  options = cli.read<Options>("spiral")
+  if options.file is some(file) {
+    return take_tour(file.path(), options.case.map(case => Int(case)))
+  }
+
+  play(options.level else :normal, options.case else u64(Random.below(1_000_000)))
+}
+
 fn main() -> u8 {
-  options = cli.read<Options>("spiral") catch e { return cli.report(e) }
-  seed = options.case else u64(Random.below(1_000_000))
-  play(options.level, seed) catch e { return io.report(1, "spiral: {e}") }
+  run() catch e {
+    return match e {
+      cli.Error(mistake) => cli.report(mistake)
+      io.Error(reason) => io.report(1, "spiral: {reason}")
+      saved_tour.NotATour(reason) => io.report(1, "spiral: {reason}")
+    }
+  }
+
   0
 }

@@ -1,5 +1,7 @@
 // These tests run the real main on a simulated machine. In normal case 1, N is 4,677.
-import server/scenarios { becomes_true, run_command, start_command }
+import server/scenarios {
+  CommandResult, becomes_true, read_file, run_command, start_command, write_file,
+}
 
 fn with_tool(scene: fn()) { scenarios.run(main, autostart: false, scene) }
 
@@ -39,5 +41,81 @@ test "refuses bad options" with scenarios {
     expect run_command("--level impossible").exit_code == 2
     expect run_command("--case -1").exit_code == 2
     expect run_command("--help").stdout.contains("usage")
+  })
+}
+
+test "a tour is saved as it's played, and resumed" with scenarios {
+  with_tool(() => {
+    opening = run_command("--tour t --case 12").stdout
+    expect opening.starts_with("TOUR 12, case 1 of 5, purse 11\nLOST ON THE SPIRAL")
+    expect read_file("t") == `{"tour":12,"moves":[]}` + "\n"
+
+    played = run_command("--tour t", input: "hint\nf b1\n\nd a1\n4700\nlook\nquit\nnames\n")
+    expect played.exit_code == 0 and played.stdout.ends_with("The case stays open.\n\n")
+    expect read_file("t")
+      == `{"tour":12,"moves":["hint",{"buy":{"factor":1}},{"buy":{"difference":[0,12]}},{"guess":4700}]}`
+        + "\n"
+    expect run_command("--tour t --case 12").stdout
+      .starts_with(opening.replace("purse 11", "purse 3") + "EVIDENCE")
+  })
+}
+
+test "a random tour prints the number that replays it" with scenarios {
+  with_tool(() => {
+    opening = run_command("--tour a").stdout
+    number = opening.words().get(1) else panic("the first line has the tour's number")
+    expect run_command("--tour b --case {number.trim_suffix(",")}").stdout == opening
+  })
+}
+
+test "a tour's bad options exit with 2, and touch no file" with scenarios {
+  with_tool(() => {
+    _ = run_command("--tour old --case 0", input: "hint\n")
+    saved = read_file("old")
+    result = run_command(
+      each(
+        "--tour new --level normal",
+        "--tour old --level easy",
+        "--tour new --case 1000000",
+        "--tour new --case -1",
+        "--tour old --case 1",
+      ),
+      input: "give up\n",
+    )
+    expect result.exit_code == 2 and result.stdout == "" and result.stderr != ""
+    expect read_file("old") == saved and read_file("new") is none
+  })
+}
+
+test "only a tour's number is limited to 999,999" with scenarios {
+  with_tool(() => {
+    expect run_command(each("--tour t --case 999999", "--level easy --case 1000000")).exit_code == 0
+  })
+}
+
+test "a file that isn't a tour is named, and left as it was" with scenarios {
+  contents = each(
+    "",
+    "\{}",
+    `{"tour":12}`,
+    `{"tour":12,"moves":["hint"`,
+    `{"tour":12,"moves":[]}x`,
+    `{"tour":12,"moves":[],"purse":99}`,
+    `{"tour":1000000,"moves":[]}`,
+    `{"tour":12,"moves":["hint","hint"]}`,
+    `{"tour":12,"moves":[{"buy":{"factor":25}}]}`,
+  )
+  with_tool(() => {
+    write_file("t", contents)
+    expect run_command("--tour t --case 13", input: "hint\n")
+      == CommandResult { exit_code: 1, stderr: "spiral: \"t\": this isn't a saved tour\n" }
+    expect read_file("t") == contents
+  })
+}
+
+test "a tour that can't be started shows nothing" with scenarios {
+  with_tool(() => {
+    expect run_command("--tour nowhere/t")
+      == CommandResult { exit_code: 1, stderr: "spiral: \"nowhere/t\": no such file or folder\n" }
   })
 }

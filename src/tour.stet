@@ -1,4 +1,5 @@
 // Five cases in a row, all paid for from one purse.
+import json { Json }
 import ./commands { Command }
 import ./dealer
 import ./levels { Level }
@@ -22,6 +23,7 @@ data Case { session: Session, briefing: Text }
 // The tour's number, and each command that has changed it. The rest follows from playing those
 // again, so this has nothing that the player doesn't know.
 pub data Record { tour: Number, moves: List<Command> }
+pub Record is Json { is_saved = true }
 
 pub type Tour {
   pub readonly record: Record,
@@ -94,6 +96,8 @@ pub fn Tour.respond(edit self, line: [u8]) -> Reply {
 // Tries the command on a copy of the case, so that the price and the reply are just those of a
 // single case. The copy is kept only if the purse can pay.
 fn Tour.carry_out(edit self, command: Command) -> Reply {
+  claim if Session.concede called { @closed.size == old @closed.size + 1 }
+
   if command == :score { return Reply { text: @score() } }
   if command == :help { return Reply { text: screen.help(is_tour: true) } }
 
