@@ -96,6 +96,7 @@ test "only a tour's number is limited to 999,999" with scenarios {
 test "a file that isn't a tour is named, and left as it was" with scenarios {
   contents = each(
     "",
+    "eggs\nflour\n",
     "\{}",
     `{"tour":12}`,
     `{"tour":12,"moves":["hint"`,
@@ -117,5 +118,49 @@ test "a tour that can't be started shows nothing" with scenarios {
   with_tool(() => {
     expect run_command("--tour nowhere/t")
       == CommandResult { exit_code: 1, stderr: "spiral: \"nowhere/t\": no such file or folder\n" }
+  })
+}
+
+// Plays the lines, which have commas between them, and expects exactly this output.
+fn expect_transcript(arguments: Str, lines: Str, output: [u8]) {
+  expect run_command(arguments, input: "{lines.replace(", ", "\n")}\n")
+    == CommandResult { stdout: output.utf8_lossy() }
+}
+
+const tour_7: [u8] = embed "../test/transcripts/tour_7.out"
+const tour_12_start: [u8] = embed "../test/transcripts/tour_12_start.out"
+const tour_12_middle: [u8] = embed "../test/transcripts/tour_12_middle.out"
+const tour_12_empty_purse: [u8] = embed "../test/transcripts/tour_12_empty_purse.out"
+
+test "tour 7 is played to its end, and then shows just its score" with scenarios {
+  set_time_limit(120s)
+  with_tool(() => {
+    lines = "factor D1, hint, factor B3, score, guess 488, factor A2, give up, factor E2, "
+      + "guess 93316, diff A1, guess 92647, factor B1, guess 829842, look"
+    expect_transcript("--tour seven.tour --case 7", lines, tour_7)
+    score = """
+      TOUR 7
+      1. easy: solved, spent 2, par 6
+      2. easy: lost, spent 1, par 5
+      3. normal: solved, spent 1, par 5
+      4. normal: solved, spent 3, par 6
+      5. hard: solved, spent 1, par 7
+      Solved 4 of 5, purse 13.
+      """
+    expect_transcript("--tour seven.tour", "look", "{score}\n\n")
+  })
+}
+
+test "tour 12 is put down and picked up, until its purse is empty" with scenarios {
+  set_time_limit(120s)
+  with_tool(() => {
+    expect_transcript("--tour twelve.tour --case 12", "hint, diff A1, names, quit", tour_12_start)
+    other = run_command("--tour twelve.tour --case 13", input: "give up\n")
+    expect other.exit_code == 2 and other.stdout == ""
+
+    lines = "diff N A1, names, guess 4700, factor B1, guess 4700, guess 99, guess 4938, diff A1, "
+      + "factor D5, names, guess 4900, hint, diff A1, diff B1, names, score"
+    expect_transcript("--tour twelve.tour --case 12", lines, tour_12_middle)
+    expect_transcript("--tour twelve.tour", "hint, factor E1, score", tour_12_empty_purse)
   })
 }
