@@ -4,6 +4,9 @@
 - **What if two games play one tour's file at once?** The ticket doesn't say. The first to move
   goes on. The other exits with 1 at its next change, since saving that would erase a move that was
   answered. The alternative is to lock the file, and refuse the second game as it starts.
+- **What if the disk keeps failing after a save has replaced the file?** Then FILE can't be left as
+  it was. The game tries once to finish the save. If that fails too, it hides the reply, exits with 1
+  and says that the change may have been kept. Putting the old file back could erase another game's move.
 
 ## Rules that must always hold
 1. A cell is marked exactly when its number is prime.

@@ -86,6 +86,7 @@ fn main() -> u8 {
       cli.Error(mistake) => cli.report(mistake)
       io.Error(reason) => io.report(1, "spiral: {reason}")
       saved_tour.NotATour(reason) => io.report(1, "spiral: {reason}")
+      saved_tour.Unconfirmed(reason) => io.report(1, "spiral: {reason}")
     }
   }
 

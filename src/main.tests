@@ -1,6 +1,7 @@
 // These tests run the real main on a simulated machine. In normal case 1, N is 4,677.
+import tasks
 import server/scenarios {
-  CommandResult, becomes_true, read_file, run_command, start_command, write_file,
+  CommandResult, becomes_true, main_host, read_file, run_command, start_command, write_file,
 }
 
 fn with_tool(scene: fn()) { scenarios.run(main, autostart: false, scene) }
@@ -162,5 +163,94 @@ test "tour 12 is put down and picked up, until its purse is empty" with scenario
       + "factor D5, names, guess 4900, hint, diff A1, diff B1, names, score"
     expect_transcript("--tour twelve.tour --case 12", lines, tour_12_middle)
     expect_transcript("--tour twelve.tour", "hint, factor E1, score", tour_12_empty_purse)
+  })
+}
+
+test "a move that can't be saved isn't answered, though free ones still are" with scenarios {
+  with_tool(() => {
+    _ = run_command("--tour t --case 12", input: "hint\n")
+    saved = read_file("t")
+    free = run_command("--tour t", input: "hint\nfactor c2\nscore\n").stdout
+
+    main_host().edit_disk(disk => disk.free_bytes = 0)
+    move = each("factor b1", "names", "4700", "4938", "give up")
+    result = run_command("--tour t", input: "hint\nfactor c2\nscore\n{move}\nlook\n")
+    expect result
+      == CommandResult { exit_code: 1, stdout: free, stderr: "spiral: \"t\": the disk is full\n" }
+    expect read_file("t") == saved
+  })
+}
+
+test "of two games on one file, the second to move stops, and erases nothing" with scenarios {
+  with_tool(() => {
+    _ = run_command("--tour t --case 12")
+    slow = start_command("--tour t")
+    expect becomes_true(1s, () => slow.stdout().contains("ALL TOGETHER"))
+    _ = run_command("--tour t", input: "give up\n")
+    saved = read_file("t")
+
+    slow.type_text("4938\n")
+    expect slow.wait_for_exit(1s) == 1 and slow.stderr().contains(`"t"`)
+    expect not slow.stdout().contains("Found!") and read_file("t") == saved
+  })
+}
+
+test "whatever the order, two games at once keep just the moves that they answered" with scenarios {
+  set_time_limit(120s)
+  with_tool(() => {
+    if each(false, true) { _ = run_command("--tour t --case 12") }
+    guesses = [4700, 4701]
+    results = simulate(
+      only: [],
+      () => tasks.map(guesses, guess => run_command("--tour t --case 12", input: "{guess}\n")),
+    )
+    recap = run_command("--tour t").stdout
+    expect results.any(result => result.exit_code == 0)
+    for index, result in results {
+      answer = "N is not {guesses[index].with_commas()}"
+      expect result.stdout.contains(answer) == (result.exit_code == 0)
+      expect recap.contains(answer) == (result.exit_code == 0)
+    }
+  })
+}
+
+test "after a kill, a power cut or a bad disk, every move that was answered is kept"
+    with scenarios {
+  set_time_limit(120s)
+  with_tool(() => {
+    lines: [Str] = ["hint\n", "give up\n"]
+    signs: [Str] = ["case 1 of 5", "Try factor", "N was"]  // that each change has been shown
+
+    // What resuming shows after none of the moves, after one and after both.
+    recaps = List.filled_by(lines.size + 1, count => {
+      _ = run_command("--tour clean{count} --case 12", input: lines[..count].join(""))
+      run_command("--tour clean{count}").stdout
+    })
+
+    result = simulate(() => run_command("--tour t --case 12", input: lines.join("")))
+    shown = signs.count(sign => result.stdout.contains(sign))
+    saved = if read_file("t") is none {
+      0
+    } else {
+      1 + (recaps.find(run_command("--tour t").stdout) else panic("it's a state that play reached"))
+    }
+
+    expect saved >= shown
+    if result.exit_code == 0 { expect shown == signs.size }
+    if result.exit_code == 1 {
+      expect saved == shown or (saved == shown + 1 and result.stderr.contains("may or may not"))
+      expect result.stderr.contains(`"t"`) or result.stderr.contains(`"standard input"`)
+    }
+  })
+}
+
+test "a save that fails in its last sync is finished, and its move is answered" with scenarios {
+  with_tool(() => {
+    result = simulate(
+      replay: "error(Disk.sync_yielding, 4, failed(other))",
+      () => run_command("--tour t --case 12", input: "hint\n"),
+    )
+    expect result.exit_code == 0 and result.stdout.contains("Try factor B1")
+    expect run_command("--tour t").stdout.starts_with("TOUR 12, case 1 of 5, purse 10\n")
   })
 }

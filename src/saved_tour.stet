@@ -1,5 +1,6 @@
 // A tour that's kept in a file. Each change is saved before its reply is handed out.
 import file_changes { Snapshot }
+import io
 import json
 import ./session { Reply }
 import ./tour { Record, Tour }
@@ -20,12 +21,34 @@ pub NotATour is Shown {
   fn text(self) -> LogLine { "{@path}: this isn't a saved tour" }
 }
 
+// A save failed, and the file may not be as it was.
+pub data Unconfirmed { cause: io.Error }
+
+pub Unconfirmed is Shown {
+  fn text(self) -> LogLine {
+    "{@cause}, and the last change may or may not have been kept"
+  }
+}
+
+fn may_hold(path: Path, contents: [u8]) -> Bool {
+  now = file_changes.snapshot(path, max_file_bytes) catch _ { return true }
+  now.bytes is some(found) and found == contents
+}
+
 // Fails if the file has changed since it was seen, so that two games can't erase each other's
 // moves.
 fn save(path: Path, seen: Snapshot, record: Record) -> Snapshot {
   contents = "{json.encode(record)}\n".into_bytes()
-  seen.replace_if_unchanged(path, contents)
-  Snapshot { bytes: contents }
+  saved = Snapshot { bytes: contents }
+  seen.replace_if_unchanged(path, contents) catch e {
+    if e.reason == :changed or not may_hold(path, contents) { fail e }
+
+    // A save can fail after it has replaced the file, as in its last sync, so try to finish it.
+    // Putting the old bytes back could erase the same move by another game.
+    saved.replace_if_unchanged(path, contents) catch _ { fail Unconfirmed { cause: e } }
+  }
+
+  saved
 }
 
 pub fn SavedTour.start(path: Path, number: tour.Number) -> SavedTour {
