@@ -43,6 +43,8 @@ pub fn deal(level: Level, seed: u64) -> Game {
 
 // What a player would pay for every test that the hints suggest, and then for the last name.
 pub fn par(take trial: Game) -> Int {
+  claim result > 0
+
   while hints.suggest(trial.notebook) is some(test) { _ = trial.buy(test) }
   trial.bill + game.names_price
 }

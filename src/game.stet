@@ -23,6 +23,7 @@ pub type Game {
   claim shows(@truth, @notebook.marks)
   // A prime in the window is what makes every case solvable.
   claim @notebook.marks.has(true)
+  claim @bill >= 0
   // The bill is the price of what the player holds, and they hold nothing twice.
   claim @bill
     == @notebook.entries.sum(entry => price_of(entry.clue, @notebook.marks))
@@ -134,6 +135,7 @@ pub fn Game.guess(edit self, number: Int) -> Bool {
 
 pub fn Game.hint(edit self) -> Test? {
   claim @truth == old @truth and identical(@notebook, old @notebook)
+  claim result == hints.suggest(@notebook)
   claim match result {
     some(test) => separates(test, @notebook.suspects) and @hints_given.has(test)
     none => is_one_number(@notebook.suspects)

@@ -3,10 +3,12 @@ import ./clues { Test }
 import ./commands { Command }
 import ./dealer
 import ./game { Game, has_learned }
+import ./hints
 import ./screen
 import ./window
 
 pub type Session { pub readonly play: Game, pub readonly par: Int }
+  claim @par > 0
 
 pub data Reply { text: Text, is_last: Bool = false }
 
@@ -18,7 +20,7 @@ pub fn Session.new(take play: Game) -> Session {
 }
 
 // What each command may do to the game. The bill follows from this, by the claim on Game.
-spec fn is_outcome(command: Command, before: Game, after: Game) -> Bool {
+pub spec fn is_outcome(command: Command, before: Game, after: Game) -> Bool {
   truth = before.solution()
   match command {
     :buy(test) if not before.notebook.has_answer(test) =>
@@ -44,7 +46,20 @@ spec fn is_new_wrong_guess(number: Int, play: Game) -> Bool {
     and not play.has_guessed(number)
 }
 
-spec fn ends_the_case(command: Command, play: Game) -> Bool {
+// What help lists for a command, or 0 if it's a repeat or there's nothing to sell.
+pub spec fn listed_price(command: Command, play: Game) -> Int {
+  match command {
+    :buy(test) if not play.notebook.has_answer(test) => test.price(play.notebook.marks)
+    :guess(number) if is_new_wrong_guess(number, play) => game.wrong_guess_price
+    :hint if hints.suggest(play.notebook) is some(test) and not play.hints_given.has(test) =>
+      game.hint_price
+    :names if play.notebook.suspects.size <= game.max_names and not play.has_names =>
+      game.names_price
+    else => 0
+  }
+}
+
+pub spec fn ends_the_case(command: Command, play: Game) -> Bool {
   command is :give_up | :quit or command == :guess(play.solution().number)
 }
 
@@ -70,6 +85,8 @@ pub fn Session.respond(edit self, line: [u8]) -> Reply {
 pub fn Session.carry_out(edit self, command: Command) -> Reply {
   claim @par == old @par and is_outcome(command, old @play, @play)
   claim result.is_last == ends_the_case(command, old @play)
+  claim @play.bill == old @play.bill + listed_price(command, old @play)
+  claim if @play.bill == old @play.bill { identical(self, old self) }
 
   // Only a win or giving up looks at the true position.
   claim if not result.is_last or command == :quit { Game.solution never called }

@@ -4,7 +4,7 @@ import ./commands { Command }
 import ./dealer
 import ./levels { Level }
 import ./screen { coins }
-import ./session { Reply, Session }
+import ./session { Reply, Session, is_outcome, listed_price }
 
 pub const last_number = 999_999
 pub type Number = Int where 0 <= it <= last_number
@@ -31,8 +31,18 @@ pub type Tour {
   closed: List<Standing> = [],
   latest: Case,  // It's open until the tour is finished.
 }
+  claim @purse >= 0
+  claim @closed.size <= case_count
+
+// Whether this is the tour's case at that index, with nothing bought yet.
+spec fn Case.is_fresh(self, number: Number, index: Int) -> Bool {
+  0 <= index < case_count
+    and identical(@session.play, dealer.deal(route[index], u64(10 * number + index + 1)))
+}
 
 fn deal_case(number: Number, index: Int) -> Case {
+  claim result.is_fresh(number, index)
+
   seed = u64(10 * number + index + 1)
   session = Session(dealer.deal(route[index], seed))
   Case { briefing: screen.briefing(session.play.notebook, seed, session.par), session }
@@ -43,6 +53,10 @@ fn Case.standing(self, status: Status) -> Standing {
 }
 
 pub fn Tour.new(number: Number) -> Tour {
+  claim result.record.tour == number and result.record.moves.is_empty()
+  claim result.closed.is_empty() and result.latest.is_fresh(number, 0)
+  claim result.purse == 5 + result.latest.session.par
+
   first = deal_case(number, 0)
   record = Record { tour: number, moves: [] }
   Tour { record, purse: starting_purse + first.session.par, latest: first }
@@ -50,8 +64,12 @@ pub fn Tour.new(number: Number) -> Tour {
 
 // Returns none if play couldn't have left this record.
 pub fn Tour.replay(record: Record) -> Tour? {
+  claim if result is some(tour) { tour.record == record }
+
   var tour = Tour(record.tour)
   for index, move in record.moves {
+    invariant tour.record.tour == record.tour and tour.record.moves == record.moves[..index]
+
     if tour.is_finished() or not move.can_be_typed() { return none }
     _ = tour.carry_out(move)
     if tour.record.moves.size == index { return none }  // It was free, or was refused.
@@ -85,9 +103,63 @@ fn Tour.score(self) -> Text {
   "{text}Solved {solved} of {case_count}, purse {@purse}."
 }
 
+fn refusal(price: Int, purse: Int) -> Text {
+  "That costs {coins(price)}, and your purse holds {purse}."
+}
+
+// How the command closes the open case, or :open if it doesn't.
+spec fn Tour.verdict(self, command: Command) -> Status {
+  play = @latest.session.play
+  match command {
+    :guess(number) if number == play.solution().number => :solved
+    :guess(_) if listed_price(command, play) > @purse => :lost
+    :give_up => :lost
+    else => :open
+  }
+}
+
+// What each command does to the tour.
+spec fn is_step(command: Command, before: Tour, after: Tour) -> Bool {
+  Session { play, par } = before.latest.session
+  price = listed_price(command, play)
+  status = before.verdict(command)
+  is_recorded = after.record.tour == before.record.tour
+    and after.record.moves == before.record.moves + [command]
+
+  if status != :open {
+    kept = if status == :solved { before.purse } else { 0 }
+    is_recorded
+      and after.closed == before.closed + [Standing { status, spent: play.bill, par }]
+      and if after.closed.size == case_count {
+        after.purse == kept
+      } else {
+        after.latest.is_fresh(after.record.tour, after.closed.size)
+          and after.purse == kept + after.latest.session.par
+      }
+  } else if 0 < price <= before.purse {
+    is_recorded
+      and after.purse == before.purse - price
+      and after.closed == before.closed
+      and is_outcome(command, play, after.latest.session.play)
+      and after.latest.session.play.bill == play.bill + price
+      and after.latest.session.par == par
+      and after.latest.briefing == before.latest.briefing
+  } else {
+    identical(after, before)
+  }
+}
+
 // The reply is the last if the player quits or the tour is finished.
 pub fn Tour.respond(edit self, line: [u8]) -> Reply {
   require not @is_finished()
+  claim if commands.parse(line) returns command {
+    is_step(command, old self, self) and result.is_last == (command == :quit or @is_finished())
+  } else {
+    identical(self, old self) and not result.is_last
+  }
+
+  // Nothing can change without the record, so there's nothing else to save.
+  claim if @record == old @record { identical(self, old self) }
 
   command = commands.parse(line) catch mistake { return Reply { text: mistake.message } }
   @carry_out(command)
@@ -96,7 +168,16 @@ pub fn Tour.respond(edit self, line: [u8]) -> Reply {
 // Tries the command on a copy of the case, so that the price and the reply are just those of a
 // single case. The copy is kept only if the purse can pay.
 fn Tour.carry_out(edit self, command: Command) -> Reply {
+  require not @is_finished()
+  claim is_step(command, old self, self)
+  claim result.is_last == (command == :quit or @is_finished())
   claim if Session.concede called { @closed.size == old @closed.size + 1 }
+
+  // What was tried on the copy isn't shown to a player who can't pay for it.
+  spec price_asked = listed_price(command, old @latest.session.play)
+  claim if price_asked > old @purse and command is not :guess(_) {
+    result.text == refusal(price_asked, @purse)
+  }
 
   if command == :score { return Reply { text: @score() } }
   if command == :help { return Reply { text: screen.help(is_tour: true) } }
@@ -115,7 +196,7 @@ fn Tour.carry_out(edit self, command: Command) -> Reply {
       return @close_case(command, :lost, @latest.session.concede(excuse).text)
     }
 
-    return Reply { text: "That costs {coins(price)}, and your purse holds {@purse}." }
+    return Reply { text: refusal(price, @purse) }
   }
 
   @record.moves.push(command)
@@ -127,6 +208,8 @@ fn Tour.carry_out(edit self, command: Command) -> Reply {
 
 // Opens the next case too, if there is one.
 fn Tour.close_case(edit self, command: Command, status: Status, ending: Str) -> Reply {
+  require not @is_finished()
+
   @record.moves.push(command)
   @closed.push(@latest.standing(status))
   if status == :lost { @purse = 0 }
