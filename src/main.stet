@@ -13,6 +13,10 @@ import ./tour { Tour }
 claim never uses Game.solution except [Session.carry_out, Session.concede]
 claim never uses Session.concede except [Session.carry_out, Tour.carry_out]
 
+// A tour is played only through its file, and nothing else writes a file.
+claim never uses Tour.respond except [SavedTour.respond]
+claim never uses files except [files.read, saved_tour.save]
+
 // Find out where you are standing on the prime spiral.
 data Options {
   level: Level?,    // how much of the spiral you may be lost in, if not normal
@@ -46,6 +50,12 @@ fn play(level: Level, seed: u64) {
 
 // Plays until the tour is finished, the player quits or the input ends.
 fn play_tour(take saved: SavedTour, greeting: Str) {
+  // No line is played after quitting, or after a move that couldn't be saved.
+  claim before SavedTour.respond(_, _) {
+    SavedTour.respond never failed
+      and every SavedTour.respond(_, _) returned reply { not reply.is_last }
+  }
+
   var input = io.stdin()
   Console.print("{greeting}\n")
   while not saved.tour.is_finished() and input.read_line() is some(line) {

@@ -2,6 +2,7 @@
 import file_changes { Snapshot }
 import io
 import json
+import ./commands
 import ./session { Reply }
 import ./tour { Record, Tour }
 
@@ -38,6 +39,12 @@ fn may_hold(path: Path, contents: [u8]) -> Bool {
 // Fails if the file has changed since it was seen, so that two games can't erase each other's
 // moves.
 fn save(path: Path, seen: Snapshot, record: Record) -> Snapshot {
+  claim before Snapshot.replace_if_unchanged(_, to, bytes) {
+    to == path and json.means_as_saved(bytes, record)
+  }
+
+  claim if succeeds { last Snapshot.replace_if_unchanged returned _ }
+
   contents = "{json.encode(record)}\n".into_bytes()
   saved = Snapshot { bytes: contents }
   seen.replace_if_unchanged(path, contents) catch e {
@@ -52,12 +59,27 @@ fn save(path: Path, seen: Snapshot, record: Record) -> Snapshot {
 }
 
 pub fn SavedTour.start(path: Path, number: tour.Number) -> SavedTour {
+  claim if succeeds {
+    last save(to, _, record) returned _ and to == path and record == result.tour.record
+  }
+
+  claim if succeeds { result.path == path and result.tour.record.tour == number }
+
   started = Tour(number)
   SavedTour { path, seen: save(path, Snapshot { bytes: none }, started.record), tour: started }
 }
 
 // Returns none if there's no such file.
 pub fn SavedTour.load(path: Path) -> SavedTour? {
+  claim never uses files except [files.read]
+  claim if succeeds and result is some(loaded) {
+    loaded.path == path and any file_changes.snapshot(from, _) returned seen {
+      from == path
+        and json.decode_saved<Record>(seen.bytes else []) returns record
+        and record == loaded.tour.record
+    }
+  }
+
   seen = file_changes.snapshot(path, max_file_bytes)
   record = json.decode_saved<Record>(try seen.bytes) catch _ { fail NotATour { path } }
   SavedTour { path, seen, tour: Tour.replay(record) else fail NotATour { path } }
@@ -65,6 +87,22 @@ pub fn SavedTour.load(path: Path) -> SavedTour? {
 
 // If the move can't be saved, it hasn't been made.
 pub fn SavedTour.respond(edit self, line: [u8]) -> Reply {
+  require not @tour.is_finished()
+  claim @path == old @path
+  claim if fails { identical(self, old self) }
+  claim if succeeds {
+    last Tour.respond(_, typed) returned reply and typed == line and reply == result
+  }
+
+  // A move that's answered has been made, and whatever it changed has been saved.
+  claim if succeeds and commands.parse(line) returns command {
+    tour.is_step(command, old @tour, @tour)
+  }
+
+  claim if succeeds and not identical(@tour, old @tour) {
+    last save(to, _, record) returned _ and to == @path and record == @tour.record
+  }
+
   var next = copy @tour
   reply = next.respond(line)
   if next.record != @tour.record {

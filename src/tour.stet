@@ -119,7 +119,7 @@ spec fn Tour.verdict(self, command: Command) -> Status {
 }
 
 // What each command does to the tour.
-spec fn is_step(command: Command, before: Tour, after: Tour) -> Bool {
+pub spec fn is_step(command: Command, before: Tour, after: Tour) -> Bool {
   Session { play, par } = before.latest.session
   price = listed_price(command, play)
   status = before.verdict(command)
