@@ -5,6 +5,7 @@ Each move is first made in the same case played singly, which referee.py checks.
 refusals and the score are worked out here, from the ticket's words. Now and then the tour is killed
 and resumed.
 """
+import concurrent.futures
 import os
 import random
 import re
@@ -136,6 +137,5 @@ def play(number):
     assert (again.returncode, again.stdout) == (0, tour.score()), again
 
 
-for number in [0, 1, 2, 3, 4, 999_999]:
-    print("tour", number, flush=True)
-    play(number)
+with concurrent.futures.ThreadPoolExecutor() as pool:
+    list(pool.map(play, [0, 1, 2, 3, 4, 999_999]))
