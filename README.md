@@ -9,6 +9,7 @@ as you can.
     tmp/main --level easy        # up to 10,000, and never turned
     tmp/main --level hard        # up to 1,000,000
     tmp/main --case 1            # the same case every time
+    tmp/main --tour my.tour      # five cases on one purse, saved as you go
 
 | Command | Coins | What it does |
 |-|-|-|
@@ -18,6 +19,7 @@ as you can.
 | `names` | 4 | lists the numbers still possible, once there are 8 or fewer |
 | `guess 4321` | 3 if wrong | names N |
 | `notebook` | | shows what each clue ruled out, and N's remainders with their reasons |
+| `score` | | in a tour, shows the cases so far and the purse |
 | `look`, `help`, `give up`, `quit` | | |
 
 Par is the price of the tests that the hints would suggest, plus the names. To beat it, do the last
@@ -43,6 +45,31 @@ step yourself. Here is case 1, without the lines about the bill:
       Of those 68 numbers, the remainders alone rule out all but 1.
 
 So N is 57 - 6 past 4,626, and `guess 4677` wins, at 4 under par.
+
+## Tours
+`--tour FILE` resumes the tour in FILE, or starts one there. A new tour is random, unless `--case T`
+chooses one from 0 to 999,999. Tour T is cases 10T+1 to 10T+5: two easy, two normal and one hard.
+
+The purse starts with 5 coins. Each case adds its par as it opens, every charge comes out of it, and
+what's left carries over. A test, a hint or the names that you can't pay for is refused. A right guess
+always wins. Giving up, or a wrong guess that you can't pay for, loses the case and empties the purse.
+Either way the next case opens, and after the fifth you get the score:
+
+    TOUR 7
+    1. easy: solved, spent 2, par 6
+    2. easy: lost, spent 1, par 5
+    3. normal: solved, spent 1, par 5
+    4. normal: solved, spent 3, par 6
+    5. hard: solved, spent 1, par 7
+    Solved 4 of 5, purse 13.
+
+Each change is saved before it's answered, so stop however you like. FILE is one line of JSON, with
+the tour's number and the moves that changed it. Resuming plays those again, so a release that changed
+the dealing, par, hints or prices would change saved tours too.
+
+The game exits with 2 for `--tour` with `--level`, or a T that's out of range or isn't the saved
+tour's. It exits with 1 if FILE can't be read or written, isn't a tour that play could have reached,
+or has been changed by another game in the meantime.
 
 ## What's proved
 The proofs start from a command that has been read, and stop at the figures that go into the reply.
@@ -72,10 +99,21 @@ They cover the calls that return, so they don't rule out a crash.
   the level and the free commands change nothing. The reply that gives a hint, or the list of
   names, is made only once it's on the bill.
 - **The end.** Of all the lines that you can type, just the right guess, giving up and quitting end
-  a case, and no line is played after that. Nothing in the program but the first two of those asks
-  the game for its solution.
+  a single case, and no line is played after that. Nothing in the program asks the game for its
+  solution but the first two of those, and a tour as it closes a case.
 - **Dealing.** A dealt window has three or four primes, doesn't look the same upside down and matches
   at least its level's minimum of positions, no two of which have the same number.
+- **A tour's purse.** It's never below 0. It starts with 5 coins, gains each case's par as that opens,
+  pays the listed price of each purchase and is emptied by a lost case. Nothing else changes it. A
+  test, a hint or the names is sold exactly when the purse can pay. Otherwise you get only the refusal,
+  and nothing changes.
+- **A tour's cases.** Each starts as the single case with its number does, and a purchase does to it
+  just what it would there. Only a right guess solves it, and only giving up or a wrong guess that you
+  can't pay for loses it, with nothing added to Spent. No line is played after quitting or the fifth.
+- **Saving.** A tour's record is its number and the commands that changed it, in order, and nothing in
+  the tour changes without it. A new tour is returned, and a move's reply is made available to print,
+  only once that record has been saved to FILE. A resumed tour has just the record that FILE holds.
+  That it also has the same purse and notebook is only tested.
 
 ## What's only tested
 - Reading commands and cell names, and putting the figures into words. That includes those worked
@@ -86,9 +124,17 @@ They cover the calls that return, so they don't rule out a crash.
 - The prices themselves, each level's range and minimum, and par.
 - That dealing ends, and that a seed repeats its case.
 - That the briefing, the free commands and the end of input don't give N away by other means.
+- That a resumed tour is the very same as the one that was put down, and that a file which play
+  couldn't have left is refused.
+- That a save outlasts a kill, a power cut or a failing disk, and that two games on one file erase
+  none of each other's moves. These run on a simulated machine.
+- A tour's options and exit codes, its order of levels, its score and the rest of its wording.
 - That play never crashes. Indexes and overflow are checked as the program runs, and so is the
   primality of each divisor in the notebook.
 
 test/referee.py plays 44 whole games across the levels, with a spiral, a notebook and a bill of its
 own. It checks the briefing's figures, par, the notebook's page and the ending, and expects the exact
 reply to each test, suggestion, wrong guess and request for the names.
+
+test/tour_referee.py plays six random tours with a purse of its own, and kills and resumes them as it
+goes. It expects every byte, from the same cases played singly.
