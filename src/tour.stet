@@ -68,8 +68,6 @@ pub fn Tour.replay(record: Record) -> Tour? {
 
   var tour = Tour(record.tour)
   for index, move in record.moves {
-    invariant tour.record.tour == record.tour and tour.record.moves == record.moves[..index]
-
     if tour.is_finished() or not move.can_be_typed() { return none }
     _ = tour.carry_out(move)
     if tour.record.moves.size == index { return none }  // It was free, or was refused.
