@@ -107,11 +107,11 @@ They cover the calls that return, so they don't rule out a crash.
   pays the listed price of each purchase and is emptied by a lost case. Nothing else changes it. A
   test, a hint or the names is sold exactly when the purse can pay. Otherwise you get only the refusal,
   and nothing changes.
-- **A tour's cases.** Each starts as the single case with its number does, and a purchase does to it
-  just what it would there. Only a right guess solves it, and only giving up or a wrong guess that you
+- **A tour's cases.** Each starts as the single case with its number does, and a purchase follows the
+  same rules as there. Only a right guess solves it, and only giving up or a wrong guess that you
   can't pay for loses it, with nothing added to Spent. No line is played after quitting or the fifth.
 - **Saving.** A tour's record is its number and the commands that changed it, in order, and nothing in
-  the tour changes without it. A new tour is returned, and a move's reply is made available to print,
+  the tour changes without it. A new tour, or a move's reply, is handed over for printing
   only once that record has been saved to FILE. A resumed tour has just the record that FILE holds.
   That it also has the same purse and notebook is only tested.
 
