@@ -1,12 +1,9 @@
 # Notes
 
 ## Open questions about the spec
-- **What if two games play one tour's file at once?** The ticket doesn't say. The first to move
-  goes on. The other exits with 1 at its next change, since saving that would erase a move that was
-  answered. The alternative is to lock the file, and refuse the second game as it starts.
-- **What if the disk keeps failing after a save has replaced the file?** Then FILE can't be left as
-  it was. The game tries once to finish the save. If that fails too, it hides the reply, exits with 1
-  and says that the change may have been kept. Putting the old file back could erase another game's move.
+- **Should a saved tour get back the coins that it paid for even cells, before those were free?** The
+  ticket doesn't say, and rule 9 says that resuming refunds nothing, so they stay spent. A refund could
+  also reopen a case that was lost to a guess that I couldn't pay for, after its N had been shown.
 
 ## Rules that must always hold
 1. A cell is marked exactly when its number is prime.
@@ -22,6 +19,8 @@
    Resuming refunds nothing, charges nothing twice and changes no later reply.
 10. A tour's file tells no more about the open case than I've been shown.
 11. Rules 1 to 7 hold in each case of a tour.
+12. An even cell's factor costs me nothing, and is never refused, even on an empty purse.
+13. A hint never suggests a free test, so free factors have no part in par.
 
 ## Other rules
 - The spiral has 2 to the east of 1, and winds counterclockwise. Lap k ends with (2k + 1)².
@@ -37,7 +36,9 @@
 - Finishing under par earns three stars, at par two, and over par one.
 - Repeating a test, a reversed difference, a hint, a wrong guess or the names is free. So are a
   mistyped line, a guess outside the level's range, and a hint when there's no test to suggest.
-- A test that's new is charged for even if it rules nothing out, since it can still add a remainder.
+- An even cell's factor, N's included, gets a one-line reply with no receipt. From then on it's on the
+  scrap and in the notebook, like one that was bought, and asking again is a repeated test.
+- Any other new test is charged for even if it rules nothing out, since it can still add a remainder.
 - A wrong guess rules that number out, and is told which evidence, if any, had already done so.
 - Once the names are bought, the notebook keeps showing them, and so does a hint with no test to
   suggest.
@@ -54,7 +55,13 @@
 - Giving up loses the case, and so does a wrong guess that I can't pay for. Both reveal the position,
   empty the purse and add nothing to Spent.
 - A new tour, and each change to it, is saved before anything about it is printed. Nothing else
-  writes the file.
+  writes the file. An even cell's factor is a change the first time, though it's free.
+- A tour that was saved when an even cell's factor cost 1 coin resumes with the same purse, Spent and
+  score. Those that I ask for from then on are free.
+- Of two games on one file, the first to move goes on. The other exits with 1 at its next change, since
+  saving that would erase a move that was answered.
+- If a save fails after it has replaced the file, the game tries once to finish it. If that fails too,
+  it hides the reply, exits with 1 and says that the change may have been kept.
 - Resuming shows the present purse, the briefing as it first was and the notebook. A finished tour
   shows just its score.
 - `--tour` with `--level`, a T out of range or a T other than the saved tour's exits with 2. A file
