@@ -50,3 +50,14 @@ test "no number is a suspect twice, and hints beat buying a prime" {
   expect Set.of(suspects.map(suspect => suspect.number)).size == suspects.size
   expect game.names_price < par(dealt) < 12
 }
+
+// A saved tour's purse is worked out from its pars, so a change of price mustn't move them.
+test "the first cases of each level keep their pars" {
+  set_time_limit(120s)
+  (level, pars) = each<(Level, List<Int>)>(
+    (:easy, [5, 5, 6, 6, 6, 5, 5, 6, 5, 6, 6, 5]),
+    (:normal, [6, 8, 6, 6, 7, 6, 6, 7]),
+    (:hard, [7, 7, 8]),
+  )
+  for seed, expected in pars { expect par(deal(level, u64(seed))) == expected }
+}
