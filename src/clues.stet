@@ -25,9 +25,15 @@ pub const difference_price = 3
 // A prime's smallest factor is its own number, which all but solves the case.
 pub const prime_factor_price = 12
 
-pub fn Test.price(self, marks: Marks) -> Int {
-  claim result > 0
+// The briefing has already said which cells are even.
+pub fn Test.is_free(self, marks: Marks) -> Bool {
+  self is :factor(cell) and window.is_even(cell, marks)
+}
 
+pub fn Test.price(self, marks: Marks) -> Int {
+  claim result >= 0 and (result == 0) == @is_free(marks)
+
+  if @is_free(marks) { return 0 }
   match self {
     :factor(cell) => if marks[cell] { prime_factor_price } else { factor_price }
     :difference(_, _) => difference_price

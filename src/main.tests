@@ -166,14 +166,15 @@ test "tour 12 is put down and picked up, until its purse is empty" with scenario
   })
 }
 
-test "a move that can't be saved isn't answered, though free ones still are" with scenarios {
+test "a move that can't be saved isn't answered, though those that change nothing are"
+    with scenarios {
   with_tool(() => {
     _ = run_command("--tour t --case 12", input: "hint\n")
     saved = read_file("t")
     free = run_command("--tour t", input: "hint\nfactor c2\nscore\n").stdout
 
     main_host().edit_disk(disk => disk.free_bytes = 0)
-    move = each("factor b1", "names", "4700", "4938", "give up")
+    move = each("factor b1", "factor b2", "names", "4700", "4938", "give up")
     result = run_command("--tour t", input: "hint\nfactor c2\nscore\n{move}\nlook\n")
     expect result
       == CommandResult { exit_code: 1, stdout: free, stderr: "spiral: \"t\": the disk is full\n" }

@@ -6,8 +6,8 @@ import ./commands
 import ./session { Reply }
 import ./tour { Record, Tour }
 
-// Every move costs a coin or ends a case, so no tour comes near this. It only keeps a mistaken
-// FILE, such as a film, from being read into memory.
+// Every move costs a coin, ends a case or writes in an even cell, so no tour comes near this. It
+// only keeps a mistaken FILE, such as a film, from being read into memory.
 const max_file_bytes = 1_000_000
 
 pub type SavedTour {

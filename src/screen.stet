@@ -88,7 +88,7 @@ pub fn help(is_tour: Bool = false) -> Text {
     Name N, the number at the center of your scrap, for as few coins as you can.
 
                      coins
-      factor B2      {clues.factor_price}   the smallest factor of a cell ({clues.prime_factor_price} coins if it's a prime)
+      factor B2      {clues.factor_price}   a cell's smallest factor (free if even, {clues.prime_factor_price} coins if prime)
       diff B2 D4     {clues.difference_price}   B2 minus D4. With one cell, that cell minus N
       hint           {game.hint_price}   a test that is sure to rule something out
       names          {game.names_price}   the numbers still possible, once there are {game.max_names} or fewer

@@ -59,6 +59,11 @@ pub spec fn listed_price(command: Command, play: Game) -> Int {
   }
 }
 
+// Whether the command asks a test for the first time. That goes in the notebook, even if it's free.
+pub spec fn is_new_test(command: Command, play: Game) -> Bool {
+  command is :buy(test) and not play.notebook.has_answer(test)
+}
+
 pub spec fn ends_the_case(command: Command, play: Game) -> Bool {
   command is :give_up | :quit or command == :guess(play.solution().number)
 }
@@ -86,7 +91,9 @@ pub fn Session.carry_out(edit self, command: Command) -> Reply {
   claim @par == old @par and is_outcome(command, old @play, @play)
   claim result.is_last == ends_the_case(command, old @play)
   claim @play.bill == old @play.bill + listed_price(command, old @play)
-  claim if @play.bill == old @play.bill { identical(self, old self) }
+  claim if @play.bill == old @play.bill and not is_new_test(command, old @play) {
+    identical(self, old self)
+  }
 
   // Only a win or giving up looks at the true position.
   claim if not result.is_last or command == :quit { Game.solution never called }
@@ -117,6 +124,7 @@ fn Session.buy(edit self, test: Test) -> Text {
   before = @play.notebook
   answer = screen.clue_text(:answered(test, @play.buy(test)))
   if before.has_answer(test) { return "{answer}. You knew that already, so it's free." }
+  if test.is_free(before.marks) { return "{answer}. That's an even cell, so it's free." }
   "{answer}. {screen.progress(before, @play.notebook)}"
 }
 

@@ -1,3 +1,4 @@
+import ./primes
 import ./remainders
 import ./screen { coins }
 import ./window { Cell, Position, cell_name }
@@ -19,8 +20,10 @@ test "a test's reply has its answer, what it ruled out and the bill" {
   expect session.respond("f b1").text
     == "B1's smallest factor is 3. You knew that already, so it's free."
   expect session.respond("f a1").text
-    .contains("is 2. That rules out no position, so you still have 46.")
+    == "A1's smallest factor is 2. That's an even cell, so it's free."
   expect session.respond("diff a1").text.starts_with("A1 - N = -548. That rules out 45 positions")
+  expect session.respond("f a2").text
+    .contains("is 61. That rules out no position, so you still have 1.")
   expect session.respond("hint").text.starts_with("Only one number fits")
   expect session.respond("names").text.starts_with("Still possible: 5,002\n")
   expect session.respond("notebook").text.ends_with("Still possible: 5,002")
@@ -186,7 +189,30 @@ test "help lists the price that each command is charged" {
   help = session.respond("help").text
   if line == "names" { _ = session.respond("diff a1") }
   expect help.contains("  {listed.pad_end(15)}{session.charge_for(line)}   ")
-  expect help.contains("({coins(session.charge_for("factor c2"))} if it's a prime)")
+  expect help.contains("(free if even, {coins(session.charge_for("factor c2"))} if prime)")
+  expect session.charge_for("factor a1") == 0
+}
+
+test "an even cell's factor is free, and is written in like any other" {
+  var session = sample()
+  expect session.respond("factor n").text
+    == "N's smallest factor is 2. That's an even cell, so it's free."
+  expect session.respond("f c3").text
+    == "N's smallest factor is 2. You knew that already, so it's free."
+  expect session.respond("look").text.contains("[2]")
+  expect session.respond("notebook").text.contains("\n  N's smallest factor is 2  ")
+  expect session.play.bill == 0
+}
+
+test "a factor's price follows the number under it, and a difference always costs 3" (seed: u64) {
+  set_time_limit(120s)
+  var session = Session(dealer.deal(:easy, seed))
+  for cell in 0..window.cell_count {
+    under = session.play.solution().number_in(cell)
+    price = if under % 2 == 0 { 0 } else if primes.smallest_factor(under) == under { 12 } else { 1 }
+    expect session.charge_for("factor {cell_name(cell)}") == price
+    if cell != window.center { expect session.charge_for("diff {cell_name(cell)}") == 3 }
+  }
 }
 
 test "a single case has no score" {

@@ -4,7 +4,7 @@ import ./commands { Command }
 import ./dealer
 import ./levels { Level }
 import ./screen { coins }
-import ./session { Reply, Session, is_outcome, listed_price }
+import ./session { Reply, Session, is_new_test, is_outcome, listed_price }
 
 pub const last_number = 999_999
 pub type Number = Int where 0 <= it <= last_number
@@ -70,7 +70,7 @@ pub fn Tour.replay(record: Record) -> Tour? {
   for index, move in record.moves {
     if tour.is_finished() or not move.can_be_typed() { return none }
     _ = tour.carry_out(move)
-    if tour.record.moves.size == index { return none }  // It was free, or was refused.
+    if tour.record.moves.size == index { return none }  // It changed nothing.
   }
 
   tour
@@ -134,7 +134,7 @@ pub spec fn is_step(command: Command, before: Tour, after: Tour) -> Bool {
         after.latest.is_fresh(after.record.tour, after.closed.size)
           and after.purse == kept + after.latest.session.par
       }
-  } else if 0 < price <= before.purse {
+  } else if (price > 0 or is_new_test(command, play)) and price <= before.purse {
     is_recorded
       and after.purse == before.purse - price
       and after.closed == before.closed
@@ -187,7 +187,8 @@ fn Tour.carry_out(edit self, command: Command) -> Reply {
   }
 
   price = trial.play.bill - @latest.session.play.bill
-  if price == 0 { return reply }
+  is_new_clue = trial.play.notebook.entries.size > @latest.session.play.notebook.entries.size
+  if price == 0 and not is_new_clue { return reply }
   if price > @purse {
     if command is :guess(number) {
       excuse = "N is not {number.with_commas()}, and you can't pay for the guess. "
@@ -201,7 +202,7 @@ fn Tour.carry_out(edit self, command: Command) -> Reply {
   @purse -= price
   receipt = screen.receipt(price, trial.play.bill, trial.par, @purse)
   @latest.session = trial
-  Reply { text: "{reply.text}\n{receipt}" }
+  if price == 0 { reply } else { Reply { text: "{reply.text}\n{receipt}" } }
 }
 
 // Opens the next case too, if there is one.

@@ -55,6 +55,16 @@ test "what's free in a single case gets the same reply on an empty purse" {
   for line in lines.split(',') { expect tour.respond(line) == single.respond(line) }
 }
 
+test "an even cell's factor is free on an empty purse, and is recorded once" {
+  var tour = after(wasted)
+  expect tour.respond("factor b2")
+    == Reply { text: "B2's smallest factor is 2. That's an even cell, so it's free." }
+  expect tour.respond("factor b2").text.ends_with("You knew that already, so it's free.")
+  expect tour.purse == 0 and tour.score().contains("spent 11,")
+  expect tour.record.moves == after(wasted).record.moves + [Command.buy(:factor(6))]
+  expect Tour.replay(tour.record) == tour
+}
+
 test "too many to name is still the answer when the names couldn't be paid for" {
   var tour = after(["give up", "give up", "100", "101"])
   expect tour.purse == 1 and tour.respond("names").text.starts_with("There are too many to name.")
@@ -137,6 +147,7 @@ test "a record that play couldn't have left is refused" {
     [:guess(Int.min_value())],
     [:guess(4700), :guess(4700)],
     [:buy(:factor(7))],
+    [:buy(:factor(6)), :buy(:factor(6))],
     [:buy(:difference(3, 3))],
     [:buy(:difference(0, 1)), :buy(:difference(1, 0))],
     [:give_up, :give_up, :names],

@@ -103,6 +103,12 @@ pub fn Position.marks(self) -> Marks {
   marks
 }
 
+// Whether the marks show that the cell is even. Every prime in sight is odd, and with rows of an
+// odd width, odd and even alternate in reading order.
+pub fn is_even(cell: Cell, marks: Marks) -> Bool {
+  marks.find(true) is some(prime) and prime % 2 != cell % 2
+}
+
 pub spec fn is_same_upside_down(marks: Marks) -> Bool {
   every cell in 0..cell_count { marks[cell] == marks[cell_count - 1 - cell] }
 }

@@ -243,7 +243,11 @@ class Referee:
 
     def price(self, command):
         verb, cell, *_ = command.split()
-        return 3 if verb == "diff" else 12 if self.marks[CELLS.index(cell)] else 1
+        if verb == "diff":
+            return 3
+        if all(window[cell] % 2 == 0 for window in self.suspects):
+            return 0
+        return 12 if self.marks[CELLS.index(cell)] else 1
 
     def expect(self, command, expected):
         reply = self.game.ask(command).strip()
@@ -280,6 +284,11 @@ class Referee:
         concluded = self.conclusion
         self.learn(clue, lambda window: answer(command, window) == value)
         _, gone, left = self.evidence[-1]
+        if verb == "factor" and value == 2:
+            assert reply == f"{clue}. That's an even cell, so it's free.", reply
+            assert gone == 0 and self.conclusion == concluded, reply  # The reply leaves out no news.
+            return
+
         tally = f"{noun(gone, 'position')}, and leaves" if gone else "no position, so you still have"
         news = "" if self.conclusion == concluded else f"\n{self.conclusion}"
         assert reply == f"{clue}. That rules out {tally} {left}.{news}{receipt}", reply

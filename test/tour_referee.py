@@ -93,6 +93,8 @@ class Tour:
         if command in ("give up", f"guess {case.number}"):
             return reply + self.close_case("lost" if command == "give up" else "solved")
         if not (receipt := RECEIPT.search(reply)):
+            if "That's an even cell" in reply:
+                case.moves.append(command)
             return reply
 
         price = int(receipt[1])
