@@ -49,12 +49,13 @@ test "a tour is saved as it's played, and resumed" with scenarios {
   with_tool(() => {
     opening = run_command("--tour t --case 12").stdout
     expect opening.starts_with("TOUR 12, case 1 of 5, purse 11\nLOST ON THE SPIRAL")
-    expect read_file("t") == `{"tour":12,"moves":[]}` + "\n"
+    expect read_file("t") == `{"stet_version":2,"tour":12,"moves":[],"old_moves":0}` + "\n"
 
     played = run_command("--tour t", input: "hint\nf b1\n\nd a1\n4700\nlook\nquit\nnames\n")
     expect played.exit_code == 0 and played.stdout.ends_with("The case stays open.\n\n")
     expect read_file("t")
-      == `{"tour":12,"moves":["hint",{"buy":{"factor":1}},{"buy":{"difference":[0,12]}},{"guess":4700}]}`
+      == `{"stet_version":2,"tour":12,"moves":["hint",{"buy":{"factor":1}},`
+        + `{"buy":{"difference":[0,12]}},{"guess":4700}],"old_moves":0}`
         + "\n"
     expect run_command("--tour t --case 12").stdout
       .starts_with(opening.replace("purse 11", "purse 3") + "EVIDENCE")
@@ -106,6 +107,12 @@ test "a file that isn't a tour is named, and left as it was" with scenarios {
     `{"tour":1000000,"moves":[]}`,
     `{"tour":12,"moves":["hint","hint"]}`,
     `{"tour":12,"moves":[{"buy":{"factor":25}}]}`,
+    `{"tour":12,"moves":["hint"],"old_moves":0}`,
+    `{"stet_version":2,"tour":12,"moves":["hint"],"old_moves":2}`,
+    `{"stet_version":2,"tour":12,"moves":["hint"],"old_moves":-1}`,
+    `{"stet_version":2,"tour":12,"moves":[],"old_moves":0,"purse":99}`,
+    `{"stet_version":2,"tour":12,"moves":[]}`,
+    `{"stet_version":3,"tour":12,"moves":[],"old_moves":0}`,
   )
   with_tool(() => {
     write_file("t", contents)
@@ -253,5 +260,59 @@ test "a save that fails in its last sync is finished, and its move is answered" 
     )
     expect result.exit_code == 0 and result.stdout.contains("Try factor B1")
     expect run_command("--tour t").stdout.starts_with("TOUR 12, case 1 of 5, purse 10\n")
+  })
+}
+
+// Plays the lines in a tour that was saved when an even cell's factor cost a coin.
+fn resume_old_tour(moves: Str, lines: Str) -> CommandResult {
+  write_file("t", "\{\"tour\":12,\"moves\":[{moves}]}\n")
+  run_command("--tour t", input: lines)
+}
+
+test "an old tour gets no refund, and its even cells are free from then on" with scenarios {
+  with_tool(() => {
+    lines = "score\nf b2\nf n\nf b1\n"
+    played = resume_old_tour(`{"buy":{"factor":6}},"hint",{"buy":{"factor":0}}`, lines).stdout
+    expect played.starts_with("TOUR 12, case 1 of 5, purse 8\n")
+    expect played.contains("""
+      1. easy: open, spent 3, par 6
+      Solved 0 of 5, purse 8.
+
+      B2's smallest factor is 2. You knew that already, so it's free.
+
+      N's smallest factor is 2. That's an even cell, so it's free.
+      """)
+    expect played.ends_with("[Paid 1 coin. Spent 4, par 6, purse 7.]\n\n")
+
+    // The file now has moves at both prices.
+    expect run_command("--tour t", input: "4938\n").stdout
+      .contains("4 coins, 2 under par.\n\nTOUR 12, case 2 of 5, purse 13\n")
+  })
+}
+
+test "a case that an old tour lost for want of a coin stays lost" with scenarios {
+  with_tool(() => {
+    moves = `{"buy":{"factor":6}},{"guess":100},{"guess":101},{"buy":{"factor":5}},`
+      + `{"buy":{"factor":15}},{"guess":4700},{"buy":{"factor":12}}`
+    expect resume_old_tour(moves, "score\n").stdout.ends_with(
+      """
+        1. easy: lost, spent 9, par 6
+        2. easy: open, spent 1, par 6
+        Solved 0 of 5, purse 5.
+        """
+        + "\n\n"
+    )
+
+    // Resuming alone doesn't rewrite the file.
+    expect read_file("t") == "\{\"tour\":12,\"moves\":[{moves}]}\n"
+  })
+}
+
+test "an old tour could spend its last coin on an even cell, but no more" with scenarios {
+  with_tool(() => {
+    moves = `{"guess":100},{"guess":101},{"guess":102},{"buy":{"factor":0}},{"buy":{"factor":2}}`
+    expect resume_old_tour(moves, "").stdout.starts_with("TOUR 12, case 1 of 5, purse 0\n")
+    expect resume_old_tour(moves + `,{"buy":{"factor":4}}`, "")
+      == CommandResult { exit_code: 1, stderr: "spiral: \"t\": this isn't a saved tour\n" }
   })
 }

@@ -30,12 +30,14 @@ pub spec fn is_outcome(command: Command, before: Game, after: Game) -> Bool {
     :hint => after.solution() == truth
       and identical(after.notebook, before.notebook)
       and after.has_names == before.has_names
+      and after.evens_paid_for == before.evens_paid_for
       and before.hints_given.is_prefix_of(after.hints_given)
       and after.hints_given.size <= before.hints_given.size + 1
     :names if before.notebook.suspects.size <= game.max_names => after.solution() == truth
       and identical(after.notebook, before.notebook)
       and after.has_names
       and after.hints_given == before.hints_given
+      and after.evens_paid_for == before.evens_paid_for
     else => identical(after, before)
   }
 }
@@ -155,6 +157,8 @@ fn Session.names(edit self) -> Text {
   if @play.buy_names() { return screen.names(@play) }
   "There are too many to name. Narrow them down to {game.max_names} first."
 }
+
+pub fn Session.pay_old_even_price(edit self) { @play.pay_old_even_price() }
 
 // The reply to giving up, with `excuse` at the start of its last line.
 pub fn Session.concede(self, excuse: Str = "") -> Reply {

@@ -2,6 +2,7 @@
 import json { Json }
 import ./commands { Command }
 import ./dealer
+import ./game
 import ./levels { Level }
 import ./screen { coins }
 import ./session { Reply, Session, is_new_test, is_outcome, listed_price }
@@ -22,8 +23,23 @@ data Case { session: Session, briefing: Text }
 
 // The tour's number, and each command that has changed it. The rest follows from playing those
 // again, so this has nothing that the player doesn't know.
-pub data Record { tour: Number, moves: List<Command> }
-pub Record is Json { is_saved = true }
+pub data Record {
+  tour: Number,
+  moves: List<Command>,
+  old_moves: Size,  // how many of the first moves were made before even cells were free
+}
+
+pub Record is Json {
+  is_saved = true
+  version = 2
+  fn upgrade(take old: RecordV1) -> Record {
+    Record { tour: old.tour, old_moves: old.moves.size, moves: old.moves }
+  }
+}
+
+// A record from when an even cell's factor cost a coin.
+data RecordV1 { tour: Number, moves: List<Command> }
+pub RecordV1 is Json
 
 pub type Tour {
   pub readonly record: Record,
@@ -53,12 +69,12 @@ fn Case.standing(self, status: Status) -> Standing {
 }
 
 pub fn Tour.new(number: Number) -> Tour {
-  claim result.record.tour == number and result.record.moves.is_empty()
+  claim result.record == Record { tour: number, moves: [], old_moves: 0 }
   claim result.closed.is_empty() and result.latest.is_fresh(number, 0)
   claim result.purse == 5 + result.latest.session.par
 
   first = deal_case(number, 0)
-  record = Record { tour: number, moves: [] }
+  record = Record { tour: number, moves: [], old_moves: 0 }
   Tour { record, purse: starting_purse + first.session.par, latest: first }
 }
 
@@ -66,14 +82,27 @@ pub fn Tour.new(number: Number) -> Tour {
 pub fn Tour.replay(record: Record) -> Tour? {
   claim if result is some(tour) { tour.record == record }
 
+  if record.old_moves > record.moves.size { return none }
   var tour = Tour(record.tour)
+  tour.record.old_moves = record.old_moves
   for index, move in record.moves {
     if tour.is_finished() or not move.can_be_typed() { return none }
     _ = tour.carry_out(move)
     if tour.record.moves.size == index { return none }  // It changed nothing.
+    if index < record.old_moves and not tour.charge_as_before(move) { return none }
   }
 
   tour
+}
+
+// Takes the coin that an old move paid, if it's free today. A refund would change what followed,
+// and could reopen a lost case. Returns false if the purse couldn't have paid.
+fn Tour.charge_as_before(edit self, move: Command) -> Bool {
+  if not (move is :buy(test) and test.is_free(@latest.session.play.notebook.marks)) { return true }
+  if @purse < game.old_even_price { return false }
+  @purse -= game.old_even_price
+  @latest.session.pay_old_even_price()
+  true
 }
 
 pub fn Tour.is_finished(self) -> Bool { @closed.size == case_count }
@@ -121,8 +150,7 @@ pub spec fn is_step(command: Command, before: Tour, after: Tour) -> Bool {
   Session { play, par } = before.latest.session
   price = listed_price(command, play)
   status = before.verdict(command)
-  is_recorded = after.record.tour == before.record.tour
-    and after.record.moves == before.record.moves + [command]
+  is_recorded = after.record == Record { ..before.record, moves: before.record.moves + [command] }
 
   if status != :open {
     kept = if status == :solved { before.purse } else { 0 }

@@ -127,7 +127,8 @@ test "help lists the score, and is otherwise as in a single case" {
 
 test "the record has just the commands that changed the tour" {
   tour = after(["f c2", "hint", "hint", "look", "x", "99", "4700", "4700", "score", "4938", "quit"])
-  expect tour.record == Record { tour: 12, moves: [:hint, :guess(4700), :guess(4938)] }
+  expect tour.record
+    == Record { tour: 12, moves: [:hint, :guess(4700), :guess(4938)], old_moves: 0 }
 }
 
 test "the recap has the present purse, the first briefing and then the notebook" {
@@ -153,7 +154,7 @@ test "a record that play couldn't have left is refused" {
     [:give_up, :give_up, :names],
     List.filled(6, Command.give_up),
   )
-  expect Tour.replay(Record { tour: 12, moves }) is none
+  expect Tour.replay(Record { tour: 12, moves, old_moves: each(0, moves.size) }) is none
 }
 
 type Move = factor(Cell) | diff(Cell, Cell) | guess(u16) | win | hint | names | score | give_up
