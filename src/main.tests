@@ -173,6 +173,50 @@ test "tour 12 is put down and picked up, until its purse is empty" with scenario
   })
 }
 
+const easy_71_even: [u8] = embed "../test/transcripts/easy_71_even.out"
+const easy_121_even: [u8] = embed "../test/transcripts/easy_121_even.out"
+const normal_1_even: [u8] = embed "../test/transcripts/normal_1_even.out"
+const hard_75_even: [u8] = embed "../test/transcripts/hard_75_even.out"
+const tour_12_even: [u8] = embed "../test/transcripts/tour_12_even.out"
+
+test "even cells are free at every level, and nothing else is cheaper" with scenarios {
+  set_time_limit(120s)
+  with_tool(() => {
+    expect_transcript(
+      "--level easy --case 71",
+      "factor B2, f b2, factor N, factor B3, look, notebook, guess 488",
+      easy_71_even,
+    )
+    expect_transcript(
+      "--level easy --case 121",
+      "help, factor B2, hint, diff A1, factor A2, factor A3, factor B1, guess 4938",
+      easy_121_even,
+    )
+    expect_transcript(
+      "--level normal --case 1",
+      "factor C2, factor N, diff C2 B3, factor B1, factor A1, factor D1, look, quit",
+      normal_1_even,
+    )
+    expect_transcript(
+      "--level hard --case 75",
+      "factor N, hint, factor A1, factor E5, hint, factor B1, guess 829842",
+      hard_75_even,
+    )
+  })
+}
+
+test "a tour's even cells are free on an empty purse, and are there on resuming" with scenarios {
+  with_tool(() => {
+    lines = "factor B2, diff A1, names, guess 4700, factor B1, factor D3, factor C3, factor B2, "
+      + "factor A2, look, score, quit"
+    expect_transcript("--tour even.tour --case 12", lines, tour_12_even)
+
+    resumed = run_command("--tour even.tour", input: "factor C3\n").stdout
+    expect resumed.starts_with("TOUR 12, case 1 of 5, purse 0\n")
+    expect resumed.ends_with("N's smallest factor is 2. You knew that already, so it's free.\n\n")
+  })
+}
+
 test "a move that can't be saved isn't answered, though those that change nothing are"
     with scenarios {
   with_tool(() => {
