@@ -3,6 +3,7 @@ import ./clues { Clue, Test, repeats }
 import ./hints { is_one_number, left_by, separates }
 import ./levels { Level, allows }
 import ./notebook { Entry, Notebook }
+import ./primes { is_prime }
 import ./window { Center, Marks, Position, shows }
 
 pub const hint_price = 1
@@ -92,6 +93,19 @@ pub fn Game.buy(edit self, test: Test) -> Int {
 
   claim @bill
     == old @bill + if (old @notebook).has_answer(test) { 0 } else { test.price(@notebook.marks) }
+
+  // The price is read off the marks, but it's the right one for the number that's really there.
+  claim (old @notebook).has_answer(test)
+    or @bill - old @bill == match test {
+      :factor(cell) if @truth.number_in(cell) % 2 == 0 => 0
+      :factor(cell) if is_prime(@truth.number_in(cell)) => 12
+      :factor(_) => 1
+      :difference(_, _) => 3
+    }
+
+  if test is :factor(cell) {
+    proof window.marks_show_even_cells(@truth, @notebook.marks, cell)
+  }
 
   answer = test.answer_at(@truth)
 

@@ -79,15 +79,31 @@ fn tests_to_consider() -> List<Test> {
 // Returns the test that tells the most for each coin.
 pub fn suggest(notebook: Notebook) -> Test? {
   claim if result is some(test) { separates(test, notebook.suspects) }
+  claim if result is some(test) { not test.is_free(notebook.marks) }
   claim if result is none and notebook.marks.has(true) { is_one_number(notebook.suspects) }
 
   useful = tests_to_consider().filter(test => has_two_answers(test, notebook.suspects))
+  prove every test in useful { not test.is_free(notebook.marks) } by {
+    free_test_separates_nothing(notebook, test)
+  }
+
   spec prime = notebook.marks.find(true) else window.center
   prove if notebook.marks.has(true) and useful.is_empty() { is_one_number(notebook.suspects) } by {
     prime_gives_away_center(notebook, prime)
   }
 
   useful.max_by(test => information(test, notebook.suspects) / F64(test.price(notebook.marks)))
+}
+
+// Every suspect answers 2. So no hint or par has a free test, and no price that's divided by is 0.
+proof fn free_test_separates_nothing(notebook: Notebook, test: Test) {
+  claim if test.is_free(notebook.marks) { not separates(test, notebook.suspects) }
+
+  if test is :factor(cell) and test.is_free(notebook.marks) {
+    prove every suspect in notebook.suspects { test.answer_at(suspect) == 2 } by {
+      window.marks_show_even_cells(suspect, notebook.marks, cell)
+    }
+  }
 }
 
 // A prime's factor is the cell's own number, and its difference from the center does the rest.

@@ -6,6 +6,7 @@ import ./game
 import ./levels { Level }
 import ./screen { coins }
 import ./session { Reply, Session, is_new_test, is_outcome, listed_price }
+import ./window
 
 pub const last_number = 999_999
 pub type Number = Int where 0 <= it <= last_number
@@ -150,7 +151,9 @@ pub spec fn is_step(command: Command, before: Tour, after: Tour) -> Bool {
   Session { play, par } = before.latest.session
   price = listed_price(command, play)
   status = before.verdict(command)
-  is_recorded = after.record == Record { ..before.record, moves: before.record.moves + [command] }
+  is_recorded = after.record.tour == before.record.tour
+    and after.record.moves == before.record.moves + [command]
+    and after.record.old_moves == before.record.old_moves
 
   if status != :open {
     kept = if status == :solved { before.purse } else { 0 }
@@ -203,6 +206,20 @@ fn Tour.carry_out(edit self, command: Command) -> Reply {
   spec price_asked = listed_price(command, old @latest.session.play)
   claim if price_asked > old @purse and command is not :guess(_) {
     result.text == refusal(price_asked, @purse)
+  }
+
+  // Whatever the purse holds, an even cell's factor is given, and takes nothing from it.
+  spec play = old @latest.session.play
+  claim if command is :buy(:factor(cell)) and play.solution().number_in(cell) % 2 == 0 {
+    @purse == old @purse
+      and @latest.session.play.bill == play.bill
+      and @latest.session.play.notebook.has_answer(:factor(cell))
+      and last Session.carry_out returned answer
+      and answer == result
+  }
+
+  if command is :buy(:factor(cell)) {
+    proof window.marks_show_even_cells(play.solution(), play.notebook.marks, cell)
   }
 
   if command == :score { return Reply { text: @score() } }

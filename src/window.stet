@@ -109,6 +109,17 @@ pub fn is_even(cell: Cell, marks: Marks) -> Bool {
   marks.find(true) is some(prime) and prime % 2 != cell % 2
 }
 
+// One prime is enough to tell every cell's parity.
+pub proof fn marks_show_even_cells(position: Position, marks: Marks, cell: Cell) {
+  require shows(position, marks), marks.has(true)
+  claim is_even(cell, marks) == (position.number_in(cell) % 2 == 0)
+
+  prime = marks.find(true) else center
+  prove position.number_in(prime) % 2 == 1
+  is_a_checkerboard(position, prime / width, prime % width)
+  is_a_checkerboard(position, cell / width, cell % width)
+}
+
 pub spec fn is_same_upside_down(marks: Marks) -> Bool {
   every cell in 0..cell_count { marks[cell] == marks[cell_count - 1 - cell] }
 }
