@@ -115,7 +115,6 @@ pub proof fn marks_show_even_cells(position: Position, marks: Marks, cell: Cell)
   claim is_even(cell, marks) == (position.number_in(cell) % 2 == 0)
 
   prime = marks.find(true) else center
-  prove position.number_in(prime) % 2 == 1
   is_a_checkerboard(position, prime / width, prime % width)
   is_a_checkerboard(position, cell / width, cell % width)
 }
