@@ -13,7 +13,7 @@ as you can.
 
 | Command | Coins | What it does |
 |-|-|-|
-| `factor B2` | 1, or 12 for a prime | gives the cell's smallest factor |
+| `factor B2` | 1, but free for an even cell and 12 for a prime | gives the cell's smallest factor |
 | `diff B2 D4` | 3 | gives B2 minus D4, or with one cell, that cell minus N |
 | `hint` | 1 | suggests a test that is sure to rule something out |
 | `names` | 4 | lists the numbers still possible, once there are 8 or fewer |
@@ -51,9 +51,10 @@ So N is 57 - 6 past 4,626, and `guess 4677` wins, at 4 under par.
 chooses one from 0 to 999,999. Tour T is cases 10T+1 to 10T+5: two easy, two normal and one hard.
 
 The purse starts with 5 coins. Each case adds its par as it opens, every charge comes out of it, and
-what's left carries over. A test, a hint or the names that you can't pay for is refused. A right guess
-always wins. Giving up, or a wrong guess that you can't pay for, loses the case and empties the purse.
-Either way the next case opens, and after the fifth you get the score:
+what's left carries over. A test, a hint or the names that you can't pay for is refused, but an even
+cell's factor is free on any purse. A right guess always wins. Giving up, or a wrong guess that you
+can't pay for, loses the case and empties the purse. Either way the next case opens, and after the
+fifth you get the score:
 
     TOUR 7
     1. easy: solved, spent 2, par 6
@@ -65,7 +66,9 @@ Either way the next case opens, and after the fifth you get the score:
 
 Each change is saved before it's answered, so stop however you like. FILE is one line of JSON, with
 the tour's number and the moves that changed it. Resuming plays those again, so a release that changed
-the dealing, par, hints or prices would change saved tours too.
+the dealing, par, hints or prices would change saved tours too. That's why FILE also counts the moves
+that were made when an even cell's factor cost a coin. Those keep their price, so an older tour resumes
+just as you left it. An older release can't open a tour once this one has saved it.
 
 The game exits with 2 for `--tour` with `--level`, or a T that's out of range or isn't the saved
 tour's. It exits with 1 if FILE can't be read or written, isn't a tour that play could have reached,
@@ -94,17 +97,21 @@ They cover the calls that return, so they don't rule out a crash.
   and so is the most that it can leave.
 - **Guesses.** A guess is judged right exactly when it's N. A wrong one is blamed on the first piece
   of evidence that had ruled it out, or on none if it was still possible.
+- **The price of a test.** A cell's factor is free if the number that's really there is even. Otherwise
+  it costs 12 coins for a prime, and 1 for the rest. A difference costs 3. A hint never suggests a free
+  test. In a tour, an even cell's factor is never refused, and takes nothing from the purse.
 - **The bill.** It's the total of the prices of your tests, wrong guesses, hints and names, with none
-  counted twice. A repeated test or guess, a reversed difference, a mistyped line, a guess outside
-  the level and the free commands change nothing. The reply that gives a hint, or the list of
-  names, is made only once it's on the bill.
+  counted twice, plus what an older tour paid for even cells, which only resuming can add. A repeated
+  test or guess, a reversed difference, a mistyped line, a guess outside the level and the free
+  commands change nothing. The reply that gives a hint, or the list of names, is made only once it's
+  on the bill.
 - **The end.** Of all the lines that you can type, just the right guess, giving up and quitting end
   a single case, and no line is played after that. Nothing in the program asks the game for its
   solution but the first two of those, and a tour as it closes a case.
 - **Dealing.** A dealt window has three or four primes, doesn't look the same upside down and matches
   at least its level's minimum of positions, no two of which have the same number.
 - **A tour's purse.** It's never below 0. It starts with 5 coins, gains each case's par as that opens,
-  pays the listed price of each purchase and is emptied by a lost case. Nothing else changes it. A
+  pays the listed price of each purchase and is emptied by a lost case. No other move changes it. A
   test, a hint or the names is sold exactly when the purse can pay. Otherwise you get only the refusal,
   and nothing changes.
 - **A tour's cases.** Each starts as the single case with its number does, and a purchase follows the
@@ -121,11 +128,11 @@ They cover the calls that return, so they don't rule out a crash.
   ruled out, the receipt, the rating and the ending's map.
 - That each reply has the figures that were worked out for it, and no others.
 - That the notebook names N's side as soon as it can, and that a hint is good value.
-- The prices themselves, each level's range and minimum, and par.
+- The prices of a hint, the names and a wrong guess, each level's range and minimum, and par.
 - That dealing ends, and that a seed repeats its case.
 - That the briefing, the free commands and the end of input don't give N away by other means.
 - That a resumed tour is the very same as the one that was put down, and that a file which play
-  couldn't have left is refused.
+  couldn't have left is refused. That includes what an older tour paid for even cells.
 - That a save outlasts a kill, a power cut or a failing disk, and that two games on one file erase
   none of each other's moves. These run on a simulated machine.
 - A tour's options and exit codes, its order of levels, its score and the rest of its wording.
