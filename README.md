@@ -75,39 +75,40 @@ tour's. It exits with 1 if FILE can't be read or written, isn't a tour that play
 or has been changed by another game in the meantime.
 
 ## What's proved
-The proofs start from a command that has been read, and stop at the figures that go into the reply.
-They cover the calls that return, so they don't rule out a crash.
+The proofs are about what the game works out. Reading your commands, drawing the scrap and wording the
+replies are only tested, and so is getting a saved tour back as you left it. The proofs don't rule out
+a crash or a hang.
 
 - **The window.** The numbers count up from 1 along the spiral. A window is the 5 by 5 square around
   N, turned and never mirrored, and its odd and even cells alternate like a checkerboard.
 - **Marks and answers.** A cell is marked exactly when its number is prime. Each factor that you buy
   is the smallest, and each factor and difference is that of your true position.
-- **The notebook.** Its clues are just the tests that you bought and your wrong guesses, in order.
+- **The notebook.** Its clues are just the tests that were answered and your wrong guesses, in order.
   It holds exactly the level's positions that fit those and the marks, once each, and the true
   position is always one of them.
 - **Remainders.** N meets every remainder that the notebook works out, alone or combined. Each of
   those has a true reason, from a mark or a factor that you bought. N is inside the notebook's
   stretch, and on its side and lap if it names one. The count of the numbers that the remainders
   leave is exact.
-- **No remainder is missed.** There's a row for 2, 3, 5, 7 and each factor that you bought. It uses
-  every mark and bought factor whose cell's distance from N is known up to that divisor. Every row
-  that leaves one remainder is combined, until the modulus is beyond the level.
+- **No remainder is missed.** The notebook works out N's remainders by 2, 3, 5, 7 and each factor that
+  you bought. For each divisor, it uses every mark and bought factor whose cell's distance from N leaves
+  a known remainder. That the settled remainders all go into the combined one is only tested.
 - **Hints.** A suggested test separates at least two of the positions still possible, so buying it
-  rules one out. There is always one while two different numbers are possible. Its groups are exact,
-  and so is the most that it can leave.
+  rules one out. There is always one while two different numbers are possible. The hint's figures are
+  exact: how the test splits the positions, and the most that it can leave.
 - **Guesses.** A guess is judged right exactly when it's N. A wrong one is blamed on the first piece
   of evidence that had ruled it out, or on none if it was still possible.
 - **The price of a test.** A cell's factor is free if the number that's really there is even. Otherwise
   it costs 12 coins for a prime, and 1 for the rest. A difference costs 3. A hint never suggests a free
   test. In a tour, an even cell's factor is never refused, and takes nothing from the purse.
 - **The bill.** It's the total of the prices of your tests, wrong guesses, hints and names, with none
-  counted twice, plus what an older tour paid for even cells, which only resuming can add. A repeated
-  test or guess, a reversed difference, a mistyped line, a guess outside the level and the free
-  commands change nothing. The reply that gives a hint, or the list of names, is made only once it's
-  on the bill.
+  counted twice. Resuming an older tour also puts back on the bill what it paid for even cells, and
+  nothing else can charge for those. A repeated test or guess, a reversed difference, a mistyped line,
+  a guess outside the level, `notebook`, `look`, `help` and `score` change nothing. A suggested test or
+  the list of names is given only once it's on the bill.
 - **The end.** Of all the lines that you can type, just the right guess, giving up and quitting end
-  a single case, and no line is played after that. Nothing in the program asks the game for its
-  solution but the first two of those, and a tour as it closes a case.
+  a single case, and no line is played after that. The solution is looked up only as a case is won or
+  lost.
 - **Dealing.** A dealt window has three or four primes, doesn't look the same upside down and matches
   at least its level's minimum of positions, no two of which have the same number.
 - **A tour's purse.** It's never below 0. It starts with 5 coins, gains each case's par as that opens,
@@ -117,25 +118,25 @@ They cover the calls that return, so they don't rule out a crash.
 - **A tour's cases.** Each starts as the single case with its number does, and a purchase follows the
   same rules as there. Only a right guess solves it, and only giving up or a wrong guess that you
   can't pay for loses it, with nothing added to Spent. No line is played after quitting or the fifth.
-- **Saving.** A tour's record is its number and the commands that changed it, in order, and nothing in
-  the tour changes without it. A new tour, or a move's reply, is handed over for printing
-  only once that record has been saved to FILE. A resumed tour has just the record that FILE holds.
-  That it also has the same purse and notebook is only tested.
+- **Saving.** A tour's record has its number and the commands that changed it, in order, and nothing in
+  the tour changes unless the record does. A move that changes the tour is answered only once the
+  record has been saved to FILE. If FILE opens, the resumed tour has just the record that it holds.
 
 ## What's only tested
-- Reading commands and cell names, and putting the figures into words. That includes those worked
-  out as they're printed: the remainder of the stretch's first number, how many positions a clue
-  ruled out, the receipt, the rating and the ending's map.
+- Reading options, commands and cell names, drawing the scrap, and putting the figures into words. That
+  includes the figures worked out as they're printed: the remainder of the stretch's first number, how
+  many positions a clue ruled out, the receipt, the rating and the ending's map.
 - That each reply has the figures that were worked out for it, and no others.
 - That the notebook names N's side as soon as it can, and that a hint is good value.
 - The prices of a hint, the names and a wrong guess, each level's range and minimum, and par.
 - That dealing ends, and that a seed repeats its case.
 - That the briefing, the free commands and the end of input don't give N away by other means.
-- That a resumed tour is the very same as the one that was put down, and that a file which play
-  couldn't have left is refused. That includes what an older tour paid for even cells.
+- That a new tour is saved before its opening is printed.
+- That a saved tour opens again, with the same purse, notebook and score, including what an older tour
+  paid for even cells. That a file which play couldn't have left is refused.
 - That a save outlasts a kill, a power cut or a failing disk, and that two games on one file erase
   none of each other's moves. These run on a simulated machine.
-- A tour's options and exit codes, its order of levels, its score and the rest of its wording.
+- A tour's exit codes, its order of levels, its score and the rest of its wording.
 - That play never crashes. Indexes and overflow are checked as the program runs, and so is the
   primality of each divisor in the notebook.
 
