@@ -1,9 +1,7 @@
 # Notes
 
 ## Open questions about the spec
-- **Should a saved tour get back the coins that it paid for even cells, before those were free?** The
-  ticket doesn't say, and rule 9 says that resuming refunds nothing, so they stay spent. A refund could
-  also reopen a case that was lost to a guess that I couldn't pay for, after its N had been shown.
+None.
 
 ## Rules that must always hold
 1. A cell is marked exactly when its number is prime.
@@ -21,6 +19,8 @@
 11. Rules 1 to 7 hold in each case of a tour.
 12. An even cell's factor costs me nothing, and is never refused, even on an empty purse.
 13. A hint never suggests a free test, so free factors have no part in par.
+14. Every case is dealt as in earlier releases, with the same par and prices, and every saved tour
+    resumes with the same purse, notebook and score.
 
 ## Other rules
 - The spiral has 2 to the east of 1, and winds counterclockwise. Lap k ends with (2k + 1)².
@@ -57,7 +57,7 @@
 - A new tour, and each change to it, is saved before anything about it is printed. Nothing else
   writes the file. An even cell's factor is a change the first time, though it's free.
 - A tour that was saved when an even cell's factor cost 1 coin resumes with the same purse, Spent and
-  score. Those that I ask for from then on are free.
+  score, so the coins that it paid for those stay spent. Those that I ask for from then on are free.
 - Of two games on one file, the first to move goes on. The other exits with 1 at its next change, since
   saving that would erase a move that was answered.
 - If a save fails after it has replaced the file, the game tries once to finish it. If that fails too,
