@@ -217,6 +217,14 @@ test "a tour's even cells are free on an empty purse, and are there on resuming"
   })
 }
 
+const tour_7_help: [u8] = embed "../test/transcripts/tour_7_help.out"
+
+test "a tour's help warns of what empties the purse" with scenarios {
+  with_tool(() => {
+    expect_transcript("--tour seven.tour --case 7", "help, give up, help, score, quit", tour_7_help)
+  })
+}
+
 test "a move that can't be saved isn't answered, though those that change nothing are"
     with scenarios {
   with_tool(() => {
