@@ -185,3 +185,27 @@ test "after any moves, replaying the record gives the very same tour" (
 
   expect Tour.replay(tour.record) == tour
 }
+
+test "help has warned of any move that loses the case and the purse" (
+  number: Number,
+  moves: List<Move>,
+) {
+  set_time_limit(120s)
+  var tour = Tour(number)
+  for move in moves {
+    help = tour.respond("help").text
+    _ = tour.respond(move.line(tour))
+    standing = tour.closed.first() else continue
+    if standing.status == :lost {
+      warning = match move {
+        :give_up => "giving up loses the case and empties your purse"
+        :guess(_) => "So does a wrong guess that you can't pay for"
+        else => panic("help has no warning for {move}")
+      }
+
+      expect help.contains(warning)
+    }
+
+    return
+  }
+}
