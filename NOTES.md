@@ -53,7 +53,7 @@ None.
 - A test, a hint or the names at more than the purse holds is refused, and changes nothing. Whatever
   is free stays free on an empty purse, and a hint may suggest a test that I can't pay for.
 - Giving up loses the case, and so does a wrong guess that I can't pay for. Both reveal the position,
-  empty the purse and add nothing to Spent.
+  empty the purse and add nothing to Spent. A tour's help ends by warning of both.
 - A new tour, and each change to it, is saved before anything about it is printed. Nothing else
   writes the file. An even cell's factor is a change the first time, though it's free.
 - A tour that was saved when an even cell's factor cost 1 coin resumes with the same purse, Spent and

@@ -73,7 +73,13 @@ pub fn briefing(notes: Notebook, seed: u64, par: Int) -> Text {
     """
 }
 
+const purse_warning = """
+  In a tour, giving up loses the case and empties your purse.
+  So does a wrong guess that you can't pay for. To stop for now, type quit.
+  """
+
 pub fn help(is_tour: Bool = false) -> Text {
+  warning = if is_tour { "\n\n{purse_warning}" } else { "" }
   score = if is_tour {
     "\n  score              the tour's cases so far, and your purse"
   } else {
@@ -99,7 +105,7 @@ pub fn help(is_tour: Bool = false) -> Text {
 
     f, d, g, n and l are short for factor, diff, guess, notebook and look.
     Par is the price of the tests that the hints would suggest, plus the names.
-    To beat it, work N out from the notebook's remainders.
+    To beat it, work N out from the notebook's remainders.{warning}
     """
 }
 

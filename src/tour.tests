@@ -116,13 +116,18 @@ test "the score is free, shows the cases opened so far, and follows the fifth" {
   expect not tour.score().contains("open") and tour.score().contains("\n5. hard: lost, spent 0,")
 }
 
-test "help lists the score, and is otherwise as in a single case" {
+test "help lists the score and ends with a warning, and is otherwise as in a single case" {
   var tour = Tour(12)
   var lines = tour.respond("help").text.lines().map(line => "{line}")
   _ = lines.remove(
     lines.find_where(line => line.starts_with("  score  ")) else panic("it's listed")
   )
-  expect lines.join("\n") == screen.help()
+  expect lines.join("\n") == """
+    {screen.help()}
+
+    In a tour, giving up loses the case and empties your purse.
+    So does a wrong guess that you can't pay for. To stop for now, type quit.
+    """
 }
 
 test "the record has just the commands that changed the tour" {
