@@ -225,6 +225,18 @@ test "a tour's help warns of what empties the purse" with scenarios {
   })
 }
 
+const tour_444: [u8] = embed "../test/transcripts/tour_444.out"
+const tour_444_score: [u8] = embed "../test/transcripts/tour_444_score.out"
+
+test "tour 444, whose hard case takes many tries to deal, is won and resumed" with scenarios {
+  set_time_limit(120s)
+  with_tool(() => {
+    lines = "guess 336, guess 9550, guess 8610, guess 90620, guess 496965"
+    expect_transcript("--tour slow.tour --case 444", lines, tour_444)
+    expect_transcript("--tour slow.tour", "", tour_444_score)
+  })
+}
+
 test "a move that can't be saved isn't answered, though those that change nothing are"
     with scenarios {
   with_tool(() => {
