@@ -37,11 +37,38 @@ pub type Prime = Int where it >= 2 and smallest_factor(it) == it
 pub type Table { pub readonly flags: List<Bool> }
   claim every n in 0..@flags.size { @flags[n] == is_prime(n) }
 
+// Whether n is still in the sieve once the multiples of every smaller divisor are struck out.
+spec fn survives(n: Int, divisor: Int) -> Bool {
+  n >= 2 and every d in 2..divisor { d >= n or n % d != 0 }
+}
+
+// This is the sieve of Eratosthenes.
 pub fn Table.below(limit: Size) -> Table {
   claim result.flags.size == limit
 
-  var flags = List<Bool>()
-  for n in 0..limit { flags.push(n >= 2 and smallest_factor(n) == n) }
+  var flags = List.filled_by(limit, n => n >= 2)
+  root = limit.isqrt()
+  for divisor in 2..root + 1 {
+    invariant flags.size == limit
+    invariant every n in 0..limit { flags[n] == survives(n, divisor) }
+
+    if not flags[divisor] { continue }
+    for times in 2..limit.ceil_div(divisor) {
+      invariant flags.size == limit
+      invariant every n in 0..limit {
+        flags[n] == survives(n, if n < times * divisor { divisor + 1 } else { divisor })
+      }
+
+      flags[times * divisor] = false
+    }
+  }
+
+  prove every n in 0..limit { not flags[n] or is_prime(n) } by {
+    if flags[n] {
+      prove every d in root + 1..n { n % d != 0 } by { has_small_partner(n, root, d) }
+    }
+  }
+
   Table { flags }
 }
 

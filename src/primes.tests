@@ -11,3 +11,8 @@ test "counts as many primes as the published tables do" {
   expect primes.flags[..1000].count(flag => flag) == 168
   expect primes.flags.count(flag => flag) == 78_498
 }
+
+test "a table of any size agrees with division, up to its last number" {
+  limit = each(0..=170)
+  expect Table.below(limit).flags == List.filled_by(limit, n => n >= 2 and smallest_factor(n) == n)
+}

@@ -27,11 +27,9 @@ pub type Marks = [Bool; cell_count]
 // A distance from the center, as the player sees it.
 pub type Steps = Int where -100 <= it <= 100
 
-pub fn Position.point_at(self, right: Steps, up: Steps) -> Point {
-  claim (result.lap() - spiral.lap_of(@number)).abs() <= max(right.abs(), up.abs())
-
-  Point { x, y } = spiral.locate(@number)
-  match @facing {
+fn step(from: Point, facing: Compass, right: Steps, up: Steps) -> Point {
+  Point { x, y } = from
+  match facing {
     :north => Point { x: x + right, y: y + up }
     :east => Point { x: x + up, y: y - right }
     :south => Point { x: x - right, y: y - up }
@@ -39,11 +37,22 @@ pub fn Position.point_at(self, right: Steps, up: Steps) -> Point {
   }
 }
 
+pub fn Position.point_at(self, right: Steps, up: Steps) -> Point {
+  claim (result.lap() - spiral.lap_of(@number)).abs() <= max(right.abs(), up.abs())
+
+  step(spiral.locate(@number), @facing, right, up)
+}
+
 pub fn Position.number_in(self, cell: Cell) -> Int {
   claim 25 < result <= highest_in_sight(@number)
   claim if cell == center { result == @number }
 
   spiral.number_at(@point_at(cell % width - reach, reach - cell / width))
+}
+
+// The same, for a search that locates each center once for all of its facings and cells.
+pub fn number_around(middle: Point, facing: Compass, cell: Cell) -> Int {
+  spiral.number_at(step(middle, facing, cell % width - reach, reach - cell / width))
 }
 
 // A row or a column, counted from the top left.
@@ -101,6 +110,17 @@ pub fn Position.marks(self) -> Marks {
   }
 
   marks
+}
+
+pub fn marked_cells(marks: Marks) -> List<Cell> {
+  claim every cell in result { marks[cell] }
+
+  var cells = List<Cell>()
+  for cell in 0..cell_count {
+    if marks[cell] { cells.push(cell) }
+  }
+
+  cells
 }
 
 // Whether the marks show that the cell is even. Every prime in sight is odd, and with rows of an
