@@ -59,6 +59,16 @@ fn play_tour(take saved: SavedTour, greeting: Str) {
       and every SavedTour.respond(_, _) returned reply { not reply.is_last }
   }
 
+  // A line is played only once the greeting and every earlier reply have been written.
+  claim before SavedTour.respond(_, _) {
+    io.write_stdout never failed and io.write_stdout.calls.size == SavedTour.respond.calls.size + 1
+  }
+
+  // Lost output is never passed over, even if it was the last reply.
+  claim if succeeds {
+    io.write_stdout never failed and io.write_stdout.calls.size == SavedTour.respond.calls.size + 1
+  }
+
   var input = io.stdin()
   Console.print("{greeting}\n")
   while not saved.tour.is_finished() and input.read_line() is some(line) {
