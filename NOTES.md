@@ -21,6 +21,7 @@ None.
 13. A hint never suggests a free test, so free factors have no part in par.
 14. Every case is dealt as in earlier releases, with the same par and prices, and every saved tour
     resumes with the same purse, notebook and score.
+15. A tour plays no line after output that it couldn't write.
 
 ## Other rules
 - The spiral has 2 to the east of 1, and winds counterclockwise. Lap k ends with (2k + 1)².
@@ -30,6 +31,7 @@ None.
   positions match it on easy, 100 on normal and 500 on hard.
 - A position is still possible only if it fits the prime marks as well as the tests. For free, the
   notebook gives the count of those, their stretch and the remainders, but not their names.
+- A case opens, and a tour resumes, in under a second.
 - Par is the price of following the hints from where I really stand, so it's a faint clue. The
   notebook doesn't use it.
 - Outside a tour, coins never run out.
@@ -62,6 +64,8 @@ None.
   saving that would erase a move that was answered.
 - If a save fails after it has replaced the file, the game tries once to finish it. If that fails too,
   it hides the reply, exits with 1 and says that the change may have been kept.
+- If a tour's opening, its resumed page or a reply can't be written, even to a closed pipe, the game
+  says so on standard error and exits with 1. A move whose own reply was lost stays saved.
 - Resuming shows the present purse, the briefing as it first was and the notebook. A finished tour
   shows just its score.
 - `--tour` with `--level`, a T out of range or a T other than the saved tour's exits with 2. A file

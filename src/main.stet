@@ -51,7 +51,10 @@ fn play(level: Level, seed: u64) {
   }
 }
 
-// Plays until the tour is finished, the player quits or the input ends.
+// Unlike Console.print, this fails if the text can't be written.
+fn show(text: Str) { io.write_stdout("{text}\n\n") }
+
+// Plays until the tour is finished, the player quits, the input ends or the output is lost.
 fn play_tour(take saved: SavedTour, greeting: Str) {
   // No line is played after quitting, or after a move that couldn't be saved.
   claim before SavedTour.respond(_, _) {
@@ -70,11 +73,11 @@ fn play_tour(take saved: SavedTour, greeting: Str) {
   }
 
   var input = io.stdin()
-  Console.print("{greeting}\n")
+  show(greeting)
   while not saved.tour.is_finished() and input.read_line() is some(line) {
     if line.trim().is_empty() { continue }
     reply = saved.respond(line)
-    Console.print("{reply.text}\n")
+    show(reply.text)
     if reply.is_last { return }
   }
 }

@@ -253,6 +253,18 @@ test "a move that can't be saved isn't answered, though those that change nothin
   })
 }
 
+test "a tour whose reader has gone keeps the unseen move, and makes no other" with scenarios {
+  with_tool(() => {
+    process = start_command("--tour t --case 7")
+    expect becomes_true(1s, () => process.stdout().contains("Which is yours?"))
+    process.close_output()
+    process.type_text("guess 500\nguess 501\n")
+    expect process.wait_for_exit(1s) == 1 and process.stderr().contains("standard output")
+    expect read_file("t")
+      == `{"stet_version":2,"tour":7,"moves":[{"guess":500}],"old_moves":0}` + "\n"
+  })
+}
+
 test "of two games on one file, the second to move stops, and erases nothing" with scenarios {
   with_tool(() => {
     _ = run_command("--tour t --case 12")
@@ -309,7 +321,9 @@ test "after a kill, a power cut or a bad disk, every move that was answered is k
 
     expect saved >= shown
     if result.exit_code == 0 { expect shown == signs.size }
-    if result.exit_code == 1 {
+    if result.exit_code == 1 and result.stderr.contains(`"standard output"`) {
+      expect saved == shown + 1  // just the change whose own reply was lost
+    } else if result.exit_code == 1 {
       expect saved == shown or (saved == shown + 1 and result.stderr.contains("may or may not"))
       expect result.stderr.contains(`"t"`) or result.stderr.contains(`"standard input"`)
     }
