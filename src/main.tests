@@ -70,6 +70,21 @@ test "a random tour prints the number that replays it" with scenarios {
   })
 }
 
+const tour_138: [u8] = embed "../test/transcripts/tour_138.out"
+
+test "tour 138 has the same puzzle twice, so it's played only if it's chosen or saved"
+    with scenarios {
+  with_tool(() => {
+    Random.below.answer_next(138)
+    Random.below.answer_next(7)
+    expect run_command("--tour random").stdout.starts_with("TOUR 7,")
+
+    lines = "guess 4520, guess 4520, score, quit"
+    expect_transcript("--tour twice.tour --case 138", lines, tour_138)
+    expect run_command("--tour twice.tour").stdout.starts_with("TOUR 138, case 3 of 5,")
+  })
+}
+
 test "a tour's bad options exit with 2, and touch no file" with scenarios {
   with_tool(() => {
     _ = run_command("--tour old --case 0", input: "hint\n")
