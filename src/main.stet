@@ -20,6 +20,9 @@ claim never uses Game.pay_old_even_price except [Tour.replay]
 claim never uses Tour.respond except [SavedTour.respond]
 claim never uses files except [files.read, saved_tour.save]
 
+// So the claim on take_tour covers every new tour.
+claim never uses SavedTour.start except [take_tour]
+
 // Find out where you are standing on the prime spiral.
 data Options {
   level: Level?,    // how much of the spiral you may be lost in, if not normal
@@ -84,6 +87,15 @@ fn play_tour(take saved: SavedTour, greeting: Str) {
 
 // Resumes the tour in the file, or starts one there.
 fn take_tour(path: Path, wanted: tour.Number?) {
+  // A new tour is the one that was chosen, or else one whose two easy cases have different marks.
+  claim before SavedTour.start(_, started) {
+    match wanted {
+      some(chosen) => started == chosen
+      none => dealer.deal(:easy, u64(10 * started + 1)).notebook.marks
+        != dealer.deal(:easy, u64(10 * started + 2)).notebook.marks
+    }
+  }
+
   saved = SavedTour.load(path) else {
     started = SavedTour.start(path, wanted else Random.below(tour.last_number + 1))
     return play_tour(started, started.tour.opening())
