@@ -22,6 +22,7 @@ None.
 14. Every case is dealt as in earlier releases, with the same par and prices, and every saved tour
     resumes with the same purse, notebook and score.
 15. A tour plays no line after output that it couldn't write.
+16. A random new tour's two easy cases never have the same marks in the same cells.
 
 ## Other rules
 - The spiral has 2 to the east of 1, and winds counterclockwise. Lap k ends with (2k + 1)².

@@ -49,6 +49,8 @@ So N is 57 - 6 past 4,626, and `guess 4677` wins, at 4 under par.
 ## Tours
 `--tour FILE` resumes the tour in FILE, or starts one there. A new tour is random, unless `--case T`
 chooses one from 0 to 999,999. Tour T is cases 10T+1 to 10T+5: two easy, two normal and one hard.
+A random tour's two easy cases never have the same marks in the same cells. Only a random tour's easy
+cases are compared, so a tour that you choose or have saved may repeat a scrap, as tour 138 does.
 
 The purse starts with 5 coins. Each case adds its par as it opens, every charge comes out of it, and
 what's left carries over. A test, a hint or the names that you can't pay for is refused, but an even

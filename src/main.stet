@@ -97,7 +97,7 @@ fn take_tour(path: Path, wanted: tour.Number?) {
   }
 
   saved = SavedTour.load(path) else {
-    started = SavedTour.start(path, wanted else Random.below(tour.last_number + 1))
+    started = SavedTour.start(path, wanted else tour.random_number())
     return play_tour(started, started.tour.opening())
   }
 

@@ -57,12 +57,27 @@ spec fn Case.is_fresh(self, number: Number, index: Int) -> Bool {
     and identical(@session.play, dealer.deal(route[index], u64(10 * number + index + 1)))
 }
 
+fn case_seed(number: Number, index: Int) -> u64 { u64(10 * number + index + 1) }
+
 fn deal_case(number: Number, index: Int) -> Case {
   claim result.is_fresh(number, index)
 
-  seed = u64(10 * number + index + 1)
+  seed = case_seed(number, index)
   session = Session(dealer.deal(route[index], seed))
   Case { briefing: screen.briefing(session.play.notebook, seed, session.par), session }
+}
+
+fn scrap_of(number: Number, index: Int) -> window.Marks {
+  dealer.deal(route[index], case_seed(number, index)).notebook.marks
+}
+
+// Easy has only about a hundred scraps, so some tours show the same one twice. Those are passed
+// over here, and not dealt anew, since a tour that's chosen or saved has to stay as it is.
+pub fn random_number() -> Number {
+  loop {
+    number = Random.below(last_number + 1)
+    if scrap_of(number, 0) != scrap_of(number, 1) { return number }
+  }
 }
 
 fn Case.standing(self, status: Status) -> Standing {
