@@ -240,6 +240,39 @@ test "a tour's help warns of what empties the purse" with scenarios {
   })
 }
 
+const normal_19483: [u8] = embed "../test/transcripts/normal_19483.out"
+const easy_2_hints: [u8] = embed "../test/transcripts/easy_2_hints.out"
+const tour_748_start: [u8] = embed "../test/transcripts/tour_748_start.out"
+const tour_748_end: [u8] = embed "../test/transcripts/tour_748_end.out"
+
+test "a hint says that guessing is cheaper than a prime's factor, but not than another's"
+    with scenarios {
+  with_tool(() => {
+    lines = "factor E2, factor E4, factor D1, hint, diff A1, hint, hint, names, hint, "
+      + "guess 47966, hint, help, guess 48176"
+    expect_transcript("--case 19483", lines, normal_19483)
+    expect_transcript(
+      "--level easy --case 2",
+      "factor C3, hint, names, hint, guess 6251",
+      easy_2_hints,
+    )
+  })
+}
+
+test "a tour's hint says that guessing is cheaper, and again on resuming" with scenarios {
+  set_time_limit(120s)
+  with_tool(() => {
+    lines = "guess 7174, guess 1148, guess 33837, guess 66762, factor A4, factor B3, factor D5, "
+      + "diff A1, hint, quit"
+    expect_transcript("--tour long.tour --case 748", lines, tour_748_start)
+    expect_transcript(
+      "--tour long.tour",
+      "hint, names, hint, factor D1, hint, guess 939686",
+      tour_748_end,
+    )
+  })
+}
+
 const tour_444: [u8] = embed "../test/transcripts/tour_444.out"
 const tour_444_score: [u8] = embed "../test/transcripts/tour_444_score.out"
 
