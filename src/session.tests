@@ -161,6 +161,43 @@ test "whatever a hint offers costs just what it says" (
   }
 }
 
+// What the unluckiest player pays to win from the names, or none if those aren't for sale.
+fn cost_of_guessing_last(take session: Session) -> Int? {
+  var cost = session.charge_for("names")
+  if session.respond("names").text.starts_with("There are too many") { return none }
+  for suspect in copy session.play.notebook.suspects {
+    if suspect != session.play.solution() { cost += session.charge_for("{suspect.number}") }
+  }
+
+  cost
+}
+
+test "a hint says that guessing is cheaper just when it turns out so, at the worst" (
+  moves: List<Move>,
+  wants_names: Bool,
+) {
+  set_time_limit(120s)
+
+  // Few cases ever have a prime's factor for a hint. The last four do.
+  var session = Session(dealer.deal(:normal, each<u64>(1, 7750, 19_483, 19_882, 24_299)))
+  for move in moves {
+    if session.respond(move.line()).is_last { return }
+  }
+
+  loop {
+    if wants_names { _ = session.respond("names") }
+    advice = session.carry_out(:hint).text
+    (command, _) = (advice.strip_prefix("Try ") else break).cut(',')
+    guessing = cost_of_guessing_last(session)
+    price = session.charge_for(command)
+    if guessing is some(cost) and cost < price {
+      expect advice.lines()[2..] == ["Guessing from the names is cheaper: at most {cost} coins."]
+    } else {
+      expect advice.lines().size == 2
+    }
+  }
+}
+
 test "the last hint doesn't promise a remainder from every factor" {
   var session = sample()
   _ = session.respond("diff a1")

@@ -304,6 +304,9 @@ class Referee:
             f"It splits the {len(self.suspects)} positions into {len(groups)} groups, "
             f"and leaves at most {max(groups.values())}."
         )
+        guessing = 3 * (len(self.suspects) - 1) + (0 if "names" in self.paid_for else 4)
+        if len(self.suspects) <= 8 and guessing < self.price(command):
+            advice += f"\nGuessing from the names is cheaper: at most {guessing} coins."
         assert reply == advice + self.pay(command, 1), reply
         self.expect("hint", advice)
         return command
@@ -385,7 +388,8 @@ def play(level, case):
     referee.win()
 
 
-for level, cases in [("easy", 20), ("normal", 20), ("hard", 4)]:
-    for case in range(cases):
+# In normal case 7750, the hints come to a prime's factor.
+for level, cases in [("easy", range(20)), ("normal", [*range(20), 7750]), ("hard", range(4))]:
+    for case in cases:
         print(level, case, flush=True)
         play(level, case)
