@@ -23,6 +23,7 @@ None.
     resumes with the same purse, notebook and score.
 15. A tour plays no line after output that it couldn't write.
 16. A random new tour's two easy cases never have the same marks in the same cells.
+17. A hint says that guessing is cheaper exactly when it is, at the worst.
 
 ## Other rules
 - The spiral has 2 to the east of 1, and winds counterclockwise. Lap k ends with (2k + 1)².
@@ -45,6 +46,9 @@ None.
 - A wrong guess rules that number out, and is told which evidence, if any, had already done so.
 - Once the names are bought, the notebook keeps showing them, and so does a hint with no test to
   suggest.
+- With 8 or fewer positions left, guessing costs at most 3 coins for each but one, plus 4 for the names
+  unless I have them. If that's less than the suggested test's price, a hint says so in a third line,
+  before any receipt. So does a repeated hint, and one in a tour, whatever the purse holds.
 - A prime mark rules out a remainder by every divisor in the notebook, except that prime itself.
 - On the scrap, a prime whose factor was bought keeps its mark, as in #5003.
 - A win or giving up reveals the position. Quitting or the end of input doesn't. All exit with 0.

@@ -57,6 +57,12 @@ pub spec fn has_learned(before: Game, after: Game, clue: Clue) -> Bool {
     and identical(after, Game { ..before, notebook: after.notebook, bill: after.bill })
 }
 
+// Whether what was just paid, plus the cost of guessing from here on, is within the earlier cost.
+spec fn keeps_to_quote(before: Game, after: Game) -> Bool {
+  quote = before.guessing_cost() else return true
+  after.guessing_cost() is some(rest) and rest >= 0 and after.bill - before.bill + rest <= quote
+}
+
 // Returns none if the level has no such position, or its window has no prime.
 pub fn Game.at(level: Level, truth: Position) -> Game? {
   claim if result is some(game) {
@@ -143,6 +149,9 @@ pub fn Game.guess(edit self, number: Int) -> Bool {
   claim @bill
     == old @bill + if result or (old self).has_guessed(number) { 0 } else { wrong_guess_price }
 
+  // Guessing one of the names never leads to more than a hint said that it could cost.
+  claim if @notebook.suspects.size < old @notebook.suspects.size { keeps_to_quote(old self, self) }
+
   if number == @truth.number { return true }
   if not @has_guessed(number) {
     @bill += wrong_guess_price
@@ -186,11 +195,19 @@ pub fn Game.buy_names(edit self) -> Bool {
   claim result == (@notebook.suspects.size <= max_names)
     and @has_names == (result or old @has_names)
   claim @bill == old @bill + if result and not old @has_names { names_price } else { 0 }
+  claim keeps_to_quote(old self, self)
 
   if @notebook.suspects.size > max_names { return false }
   if not @has_names { @bill += names_price }
   @has_names = true
   true
+}
+
+// The most that it can cost to win by guessing from the names, or none if those aren't for sale.
+pub fn Game.guessing_cost(self) -> Int? {
+  count = @notebook.suspects.size
+  if count > max_names { return none }
+  (count - 1) * wrong_guess_price + if @has_names { 0 } else { names_price }
 }
 
 // For resuming a tour only.

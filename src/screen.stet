@@ -133,6 +133,10 @@ fn last_hint(play: Game) -> Text {
     """
 }
 
+fn guessing_advice(cost: Int) -> Text {
+  "Guessing from the names is cheaper: at most {coins(cost)}."
+}
+
 pub fn hint(play: Game, suggestion: Test?) -> Text {
   // A suggestion is shown only once it's on the bill.
   proved require match suggestion {
@@ -140,14 +144,24 @@ pub fn hint(play: Game, suggestion: Test?) -> Text {
     none => hints.is_one_number(play.notebook.suspects)
   }
 
+  // Guessing is advised exactly when the names and every wrong guess cost less than the test.
+  spec left = play.notebook.suspects.size
+  spec worst = 3 * (left - 1) + if play.has_names { 0 } else { 4 }
+  claim before guessing_advice(cost) { cost == worst }
+  claim (guessing_advice called)
+    == (suggestion is some(test) and left <= 8 and worst < test.price(play.notebook.marks))
+
   test = suggestion else return last_hint(play)
   notes = play.notebook
   groups = hints.groups(test, notes.suspects)
   largest = hints.worst_case(test, notes.suspects)
-  """
-    Try {command_for(test)}, for {coins(test.price(notes.marks))}.
+  price = test.price(notes.marks)
+  var text = """
+    Try {command_for(test)}, for {coins(price)}.
     It splits the {positions(notes.suspects.size)} into {groups.size} groups, and leaves at most {largest.with_commas()}.
     """
+  if play.guessing_cost() is some(cost) and cost < price { text.add("\n{guessing_advice(cost)}") }
+  text
 }
 
 pub fn names(play: Game) -> Text {

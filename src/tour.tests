@@ -77,6 +77,22 @@ test "an even cell's factor is free on an empty purse, and is recorded once" {
   expect Tour.replay(tour.record) == tour
 }
 
+test "a hint says that guessing is cheaper even if the purse couldn't pay for that" {
+  set_time_limit(120s)
+  var tour = Tour(748)
+  for line in "give up,give up,give up,give up,f a4,f b3,f d5,d a1,100,101,102,103,104".split(',') {
+    _ = tour.respond(line)
+  }
+
+  advice = """
+    Try factor D1, for 12 coins.
+    It splits the 2 positions into 2 groups, and leaves at most 1.
+    Guessing from the names is cheaper: at most 7 coins.
+    """
+  expect tour.respond("hint").text == "{advice}\n[Paid 1 coin. Spent 22, par 22, purse 0.]"
+  expect tour.respond("hint").text == advice
+}
+
 test "too many to name is still the answer when the names couldn't be paid for" {
   var tour = after(["give up", "give up", "100", "101"])
   expect tour.purse == 1 and tour.respond("names").text.starts_with("There are too many to name.")
