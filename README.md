@@ -15,7 +15,7 @@ as you can.
 |-|-|-|
 | `factor B2` | 1, but free for an even cell and 12 for a prime | gives the cell's smallest factor |
 | `diff B2 D4` | 3 | gives B2 minus D4, or with one cell, that cell minus N |
-| `hint` | 1 | suggests a test that is sure to rule something out |
+| `hint` | 1 | suggests a test that is sure to rule something out, and says if guessing is cheaper |
 | `names` | 4 | lists the numbers still possible, once there are 8 or fewer |
 | `guess 4321` | 3 if wrong | names N |
 | `notebook` | | shows what each clue ruled out, and N's remainders with their reasons |
@@ -74,7 +74,8 @@ just as you left it. An older release can't open a tour once this one has saved 
 
 The game exits with 2 for `--tour` with `--level`, or a T that's out of range or isn't the saved
 tour's. It exits with 1 if FILE can't be read or written, isn't a tour that play could have reached,
-or has been changed by another game in the meantime.
+or has been changed by another game in the meantime. It also exits with 1 as soon as its output can't be
+written, and plays no further line. A move whose own reply was lost stays saved.
 
 ## What's proved
 The proofs are about what the game works out. Reading your commands, drawing the scrap and wording the
@@ -98,6 +99,9 @@ a crash or a hang.
 - **Hints.** A suggested test separates at least two of the positions still possible, so buying it
   rules one out. There is always one while two different numbers are possible. The hint's figures are
   exact: how the test splits the positions, and the most that it can leave.
+- **Guessing in place of a test.** A hint advises guessing exactly when 8 or fewer positions are left,
+  and 3 coins for each but one, plus 4 for the names unless you have them, is less than the test's price.
+  Buying the names and guessing among them never adds more than that figure to the bill.
 - **Guesses.** A guess is judged right exactly when it's N. A wrong one is blamed on the first piece
   of evidence that had ruled it out, or on none if it was still possible.
 - **The price of a test.** A cell's factor is free if the number that's really there is even. Otherwise
@@ -120,6 +124,10 @@ a crash or a hang.
 - **A tour's cases.** Each starts as the single case with its number does, and a purchase follows the
   same rules as there. Only a right guess solves it, and only giving up or a wrong guess that you
   can't pay for loses it, with nothing added to Spent. No line is played after quitting or the fifth.
+- **A random tour.** Its two easy cases never have the same marks in the same cells. A tour that you
+  choose is started with just that number.
+- **Lost output.** A tour plays no line once a write of its opening, its resumed page or a reply has
+  failed.
 - **Saving.** A tour's record has its number and the commands that changed it, in order, and nothing in
   the tour changes unless the record does. A move that changes the tour is answered only once the
   record has been saved to FILE. If FILE opens, the resumed tour has just the record that it holds.
@@ -131,7 +139,9 @@ a crash or a hang.
 - That each reply has the figures that were worked out for it, and no others.
 - That the notebook names N's side as soon as it can, and that a hint is good value.
 - The prices of a hint, the names and a wrong guess, each level's range and minimum, and par.
-- That dealing ends, and that a seed repeats its case.
+- That dealing ends, and so does drawing a random tour. That a seed repeats its case, as earlier
+  releases dealt it.
+- That a case opens, and a tour resumes, in under a second.
 - That the briefing, the free commands and the end of input don't give N away by other means.
 - That a new tour is saved before its opening is printed.
 - That a saved tour opens again, with the same purse, notebook and score, including what an older tour
@@ -142,9 +152,12 @@ a crash or a hang.
 - That play never crashes. Indexes and overflow are checked as the program runs, and so is the
   primality of each divisor in the notebook.
 
-test/referee.py plays 44 whole games across the levels, with a spiral, a notebook and a bill of its
+test/referee.py plays 45 whole games across the levels, with a spiral, a notebook and a bill of its
 own. It checks the briefing's figures, par, the notebook's page and the ending, and expects the exact
 reply to each test, suggestion, wrong guess and request for the names.
 
 test/tour_referee.py plays six random tours with a purse of its own, and kills and resumes them as it
 goes. It expects every byte, from the same cases played singly.
+
+test/deals.py pins 730 deals across the levels, and test/speed.py times some 200 cases and tours.
+test/lost_output.py cuts a tour's output short in each page and reply.
