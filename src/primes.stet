@@ -49,12 +49,11 @@ pub fn Table.below(limit: Size) -> Table {
   var flags = List.filled_by(limit, n => n >= 2)
   root = limit.isqrt()
   for divisor in 2..root + 1 {
-    invariant flags.size == limit
+    // What's left is the primes, and the numbers with no factor below this divisor.
     invariant every n in 0..limit { flags[n] == survives(n, divisor) }
 
     if not flags[divisor] { continue }
     for times in 2..limit.ceil_div(divisor) {
-      invariant flags.size == limit
       invariant every n in 0..limit {
         flags[n] == survives(n, if n < times * divisor { divisor + 1 } else { divisor })
       }
