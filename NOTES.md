@@ -11,19 +11,24 @@ None.
 5. A suggested test separates at least two of the positions still possible, and there is one to
    suggest as long as two different numbers are possible.
 6. I win exactly when I name the number at the center.
-7. I pay only the listed price, and never twice for the same answer.
-8. In a tour, my purse is never below 0, and changes only by pars, listed prices and lost cases.
-9. However I stop a tour, even by killing the game, I can resume with every move that I saw answered.
-   Resuming refunds nothing, charges nothing twice and changes no later reply.
-10. A tour's file tells no more about the open case than I've been shown.
-11. Rules 1 to 7 hold in each case of a tour.
-12. An even cell's factor costs me nothing, and is never refused, even on an empty purse.
-13. A hint never suggests a free test, so free factors have no part in par.
-14. Every case is dealt as in earlier releases, with the same par and prices, and every saved tour
-    resumes with the same purse, notebook and score.
-15. A tour plays no line after output that it couldn't write.
-16. A random new tour's two easy cases never have the same marks in the same cells.
-17. A hint says that guessing is cheaper exactly when it is, at the worst.
+7. I pay only the listed price, and never twice for the same answer. An even cell's factor costs me
+   nothing, and is never refused, even on an empty purse.
+8. A hint never suggests a free test, so free factors have no part in par.
+9. A hint says that guessing is cheaper exactly when it is, at the worst. That takes 8 or fewer positions,
+   and is when 3 coins for each but one, plus 4 for the names unless I have them, is less than the
+   test's price. It says so in a third line, before any receipt, even in a repeated hint and whatever a
+   tour's purse holds.
+10. The rules above hold in each case of a tour.
+11. In a tour, my purse is never below 0, and changes only by pars, listed prices and lost cases.
+12. Deals and saved tours never change. Every case is dealt as in earlier releases, with the same par and
+    prices. However I stop a tour, even by killing the game, I can resume it in this or a later release,
+    with every move that I saw answered and the same purse, notebook and score. Resuming refunds nothing,
+    charges nothing twice and changes no later reply.
+13. A tour's file tells no more about the open case than I've been shown.
+14. A tour plays no line after output that it couldn't write, be that its opening, its resumed page or a
+    reply, and even to a closed pipe. It says so on standard error and exits with 1. A move whose own
+    reply was lost stays saved.
+15. A random new tour's two easy cases never have the same marks in the same cells.
 
 ## Other rules
 - The spiral has 2 to the east of 1, and winds counterclockwise. Lap k ends with (2k + 1)².
@@ -31,11 +36,9 @@ None.
 - N is at least 100, so the number 1, which has no smallest factor, is never in the window.
 - A dealt window has three or four primes, and doesn't look the same upside down. At least 8
   positions match it on easy, 100 on normal and 500 on hard.
-- A position is still possible only if it fits the prime marks as well as the tests. For free, the
-  notebook gives the count of those, their stretch and the remainders, but not their names.
-- A case opens, and a tour resumes, in under a second.
-- Par is the price of following the hints from where I really stand, so it's a faint clue. The
-  notebook doesn't use it.
+- For free, the notebook gives the count of the positions still possible, their stretch and the
+  remainders, but not their names.
+- Par is worked out from where I really stand, so it's a faint clue. The notebook doesn't use it.
 - Outside a tour, coins never run out.
 - Finishing under par earns three stars, at par two, and over par one.
 - Repeating a test, a reversed difference, a hint, a wrong guess or the names is free. So are a
@@ -46,32 +49,21 @@ None.
 - A wrong guess rules that number out, and is told which evidence, if any, had already done so.
 - Once the names are bought, the notebook keeps showing them, and so does a hint with no test to
   suggest.
-- With 8 or fewer positions left, guessing costs at most 3 coins for each but one, plus 4 for the names
-  unless I have them. If that's less than the suggested test's price, a hint says so in a third line,
-  before any receipt. So does a repeated hint, and one in a tour, whatever the purse holds.
 - A prime mark rules out a remainder by every divisor in the notebook, except that prime itself.
 - On the scrap, a prime whose factor was bought keeps its mark, as in #5003.
 - A win or giving up reveals the position. Quitting or the end of input doesn't. All exit with 0.
 - Commands may be in either case, N can stand for C3, and a bare number is a guess.
 
 ## Other rules of a tour
-- Tour T is cases 10T+1 to 10T+5. Each adds its par to the purse once, as it opens.
 - Spent, par and the rating are for one case alone. Only a receipt's purse is the tour's.
-- A test, a hint or the names at more than the purse holds is refused, and changes nothing. Whatever
-  is free stays free on an empty purse, and a hint may suggest a test that I can't pay for.
-- Giving up loses the case, and so does a wrong guess that I can't pay for. Both reveal the position,
-  empty the purse and add nothing to Spent. A tour's help ends by warning of both.
-- A new tour, and each change to it, is saved before anything about it is printed. Nothing else
-  writes the file. An even cell's factor is a change the first time, though it's free.
-- A tour that was saved when an even cell's factor cost 1 coin resumes with the same purse, Spent and
-  score, so the coins that it paid for those stay spent. Those that I ask for from then on are free.
-- Of two games on one file, the first to move goes on. The other exits with 1 at its next change, since
-  saving that would erase a move that was answered.
+- Whatever is free stays free on an empty purse, and a hint may suggest a test that I can't pay for.
+- A lost case reveals the position, and the move that lost it adds nothing to Spent. A tour's help ends
+  by warning of both ways to lose.
+- A new tour is saved before its opening is printed. After that, only a change writes the file. An even
+  cell's factor is a change the first time, though it's free.
+- Of two games on one file, the first to move goes on. The other stops at its next change, since saving
+  that would erase a move that was answered.
 - If a save fails after it has replaced the file, the game tries once to finish it. If that fails too,
   it hides the reply, exits with 1 and says that the change may have been kept.
-- If a tour's opening, its resumed page or a reply can't be written, even to a closed pipe, the game
-  says so on standard error and exits with 1. A move whose own reply was lost stays saved.
 - Resuming shows the present purse, the briefing as it first was and the notebook. A finished tour
   shows just its score.
-- `--tour` with `--level`, a T out of range or a T other than the saved tour's exits with 2. A file
-  that can't be read or written, or isn't a tour that play could have reached, exits with 1.
