@@ -107,6 +107,9 @@ test "a tour's bad options exit with 2, and touch no file" with scenarios {
 test "only a tour's number is limited to 999,999" with scenarios {
   with_tool(() => {
     expect run_command(each("--tour t --case 999999", "--level easy --case 1000000")).exit_code == 0
+    far = run_command("--tour far.tour --case 1000000", input: "look\n")
+    expect far.exit_code == 2 and far.stdout == "" and far.stderr.contains("999,999")
+    expect read_file("far.tour") is none
   })
 }
 
@@ -438,7 +441,60 @@ test "an old tour could spend its last coin on an even cell, but no more" with s
   with_tool(() => {
     moves = `{"guess":100},{"guess":101},{"guess":102},{"buy":{"factor":0}},{"buy":{"factor":2}}`
     expect resume_old_tour(moves, "").stdout.starts_with("TOUR 12, case 1 of 5, purse 0\n")
-    expect resume_old_tour(moves + `,{"buy":{"factor":4}}`, "")
+
+    overspent = moves + `,{"buy":{"factor":4}}`
+    expect resume_old_tour(overspent, "look\n")
       == CommandResult { exit_code: 1, stderr: "spiral: \"t\": this isn't a saved tour\n" }
+    expect read_file("t") == "\{\"tour\":12,\"moves\":[{overspent}]}\n"
+  })
+}
+
+const transcripts = embed "../test/transcripts/"
+
+fn transcript(name: Str) -> [u8] {
+  (transcripts.first_where(((file, _)) => file == "{name}.out") else panic("it's in the folder")).1
+}
+
+test "mistyped lines are free, and commands have short forms" with scenarios {
+  with_tool(() => {
+    lines = "dance, score, factor, f F1, diff, d a1 A1, guess, g 12,34, , guess 99, 100,001, "
+      + "names, F e3, D a1 - n, l, n, q, look"
+    expect_transcript("--case 1", lines, transcript("normal_1_slips"))
+  })
+}
+
+test "each wrong guess is given its reason" with scenarios {
+  with_tool(() => {
+    lines = "guess 5000, 5,000, g 1081, diff A1, guess 1643, factor B2, hint, notebook, 6,251"
+    expect_transcript("-l easy -c 2", lines, transcript("easy_2_wrong_guesses"))
+  })
+}
+
+test "a case is won at par, by buying the last name" with scenarios {
+  with_tool(() => {
+    lines = "factor E3, diff A1, names, hint, guess 4677"
+    expect_transcript("--case 1", lines, transcript("normal_1_at_par"))
+  })
+}
+
+test "giving up reveals the position, and ends the case" with scenarios {
+  set_time_limit(120s)
+  with_tool(() => {
+    lines = "hint, give up, look"
+    expect_transcript("--level hard --case 4445", lines, transcript("hard_4445_give_up"))
+  })
+}
+
+test "an old tour is saved in today's format, with its old moves counted" with scenarios {
+  with_tool(() => {
+    moves = `{"buy":{"factor":6}},"hint",{"buy":{"factor":0}}`
+    write_file("old.tour", "\{\"tour\":12,\"moves\":[{moves}]}\n")
+    lines = "score, factor B2, factor N, factor B1, quit"
+    expect_transcript("--tour old.tour", lines, transcript("old_tour_12_start"))
+    expect read_file("old.tour")
+      == `{"stet_version":2,"tour":12,"moves":[{"buy":{"factor":6}},"hint",{"buy":{"factor":0}},`
+        + `{"buy":{"factor":12}},{"buy":{"factor":1}}],"old_moves":3}`
+        + "\n"
+    expect_transcript("--tour old.tour", "look, guess 4938, score", transcript("old_tour_12_win"))
   })
 }

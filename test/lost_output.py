@@ -1,19 +1,40 @@
 #!/usr/bin/env python3
-"""Checks that a tour in the built program, $PROGRAM, stops once its output can't be written."""
+"""Checks how the built program, $PROGRAM, ends a case or a tour whose output can't be written."""
 import json
 import os
 import resource
 import shutil
+import signal
 import subprocess
 
 LINES = ["factor B2", "diff A1", "guess 500", "guess 501", "guess 502"]
 
 
-def play(file, lines, **options):
+def run(arguments, lines, **options):
     return subprocess.run(
-        [os.environ["PROGRAM"], "--tour", file, "--case", "7"],
+        [os.environ["PROGRAM"], *arguments],
         input="".join(f"{line}\n" for line in lines).encode(), stderr=subprocess.PIPE, **options,
     )
+
+
+def closed_pipe():
+    reader, writer = os.pipe()
+    os.close(reader)
+    return open(writer, "wb")
+
+
+# A single case has nothing to save, so it ends as any other tool does.
+with open("/dev/full", "wb") as full:
+    result = run(["--case", "1"], LINES, stdout=full)
+assert result.returncode == 101 and b"standard output" in result.stderr, result
+
+with closed_pipe() as pipe:
+    result = run(["--case", "1"], LINES, stdout=pipe)
+assert (result.returncode, result.stderr) == (-signal.SIGPIPE, b""), result  # A shell shows 141.
+
+
+def play(file, lines, **options):
+    return run(["--tour", file, "--case", "7"], lines, **options)
 
 
 def moves(file):
@@ -21,10 +42,11 @@ def moves(file):
         return json.load(saved)["moves"]
 
 
-with open("/dev/full", "wb") as full:
-    result = play("full.tour", LINES, stdout=full)
-assert moves("full.tour") == [], moves("full.tour")
-assert result.returncode == 1 and b"standard output" in result.stderr, result
+for file, output in [("full.tour", open("/dev/full", "wb")), ("closed.tour", closed_pipe())]:
+    with output:
+        result = play(file, LINES, stdout=output)
+    assert moves(file) == [], moves(file)
+    assert result.returncode == 1 and b"standard output" in result.stderr, result
 
 
 def play_with_room(file, lines, room):
