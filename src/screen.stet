@@ -1,5 +1,6 @@
 // Everything that the player reads, as text. Nothing here prints.
 import ./clues { Clue, Test }
+import ./commands
 import ./explain { term }
 import ./game { Game }
 import ./hints
@@ -246,7 +247,7 @@ fn surroundings(truth: Position) -> Text {
   rows.join("\n")
 }
 
-pub fn reveal_position(truth: Position) -> Text {
+fn reveal_position(truth: Position) -> Text {
   marks = truth.marks()
   numbers = grid(cell => "{if marks[cell] { "#" } else { "" }}{truth.number_in(cell)}")
   """
@@ -258,12 +259,33 @@ pub fn reveal_position(truth: Position) -> Text {
     """
 }
 
-pub fn receipt(paid: Int, bill: Int, par: Int, purse: Int? = none) -> Text {
-  balance = if purse is some(left) { ", purse {left}" } else { "" }
-  "[Paid {coins(paid)}. Spent {bill}, par {par}{balance}.]"
+// The verdict comes last, so that the picture doesn't push it off the screen.
+fn ending(truth: Position, verdict: Str) -> Text { "{reveal_position(truth)}\n\n{verdict}" }
+
+pub fn win(truth: Position, spent: Int, par: Int) -> Text {
+  ending(truth, "Found! N is {truth.number.with_commas()}.\n{rating(spent, par)}")
 }
 
-pub fn rating(bill: Int, par: Int) -> Text {
+pub fn loss(truth: Position) -> Text { ending(truth, "N was {truth.number.with_commas()}.") }
+
+pub fn unpaid_guess(number: Int, truth: Position) -> Text {
+  excuse = "N is not {number.with_commas()}, and you can't pay for the guess."
+  ending(truth, "{excuse} N was {truth.number.with_commas()}.")
+}
+
+pub const goodbye = "The case stays open."
+
+// A single case has no score, and its help lists none, so the word means nothing there.
+pub fn no_score() -> Text { commands.Mistake.unknown.message }
+
+// What cost nothing gets no receipt. Only a tour has a purse.
+pub fn with_receipt(answer: Str, paid: Int, spent: Int, par: Int, purse: Int? = none) -> Text {
+  if paid == 0 { return answer }
+  balance = if purse is some(left) { ", purse {left}" } else { "" }
+  "{answer}\n[Paid {coins(paid)}. Spent {spent}, par {par}{balance}.]"
+}
+
+fn rating(bill: Int, par: Int) -> Text {
   if bill < par {
     return "*** Master detective: {coins(bill)}, {par - bill} under par."
   }

@@ -5,12 +5,23 @@ import ./dealer
 import ./game { Game, has_learned }
 import ./hints
 import ./screen
-import ./window
+import ./window { Position }
 
 pub type Session { pub readonly play: Game, pub readonly par: Int }
   claim @par > 0
 
 pub data Reply { text: Text, is_last: Bool = false }
+
+// What a command did to the case, and what it cost. A single case and a tour each make their own
+// reply of this, since they differ in how they're paid for and in what follows the case.
+pub type Report =
+  | unchanged(answer: Text)
+  | bought(answer: Text, price: Int)  // a new clue, hint or list of names, even if its price is 0
+  | solved(truth: Position)
+  | gave_up(truth: Position)
+  | quit
+  | wants_help
+  | wants_score
 
 pub fn Session.new(take play: Game) -> Session {
   // Par is set by playing a copy, whose purchases aren't the player's.
@@ -70,6 +81,23 @@ pub spec fn ends_the_case(command: Command, play: Game) -> Bool {
   command is :give_up | :quit or command == :guess(play.solution().number)
 }
 
+// Whether the report says just what the command does to this game.
+spec fn is_true_report(report: Report, command: Command, play: Game) -> Bool {
+  price = listed_price(command, play)
+  is_purchase = price > 0 or is_new_test(command, play)
+  match report {
+    :unchanged(_) =>
+      not is_purchase and not ends_the_case(command, play) and command is not :help | :score
+    :bought(_, paid) => is_purchase and paid == price
+    :solved(truth) => truth == play.solution() and command == :guess(truth.number)
+    :gave_up(truth) => truth == play.solution() and command == :give_up
+    :quit => command == :quit
+    :wants_help => command == :help
+    :wants_score => command == :score
+  }
+}
+
+// Plays the line in a single case, where coins never run out.
 pub fn Session.respond(edit self, line: [u8]) -> Reply {
   claim @par == old @par
   claim if commands.parse(line) returns command {
@@ -79,45 +107,41 @@ pub fn Session.respond(edit self, line: [u8]) -> Reply {
   }
 
   command = commands.parse(line) catch mistake { return Reply { text: mistake.message } }
-  bill_before = @play.bill
-  var reply = @carry_out(command)
-  if @play.bill > bill_before {
-    reply.text.add("\n{screen.receipt(@play.bill - bill_before, @play.bill, @par)}")
+  match @carry_out(command) {
+    :unchanged(answer) => Reply { text: answer }
+    :bought(answer, price) => Reply { text: screen.with_receipt(answer, price, @play.bill, @par) }
+    :solved(truth) => Reply { text: screen.win(truth, @play.bill, @par), is_last: true }
+    :gave_up(truth) => Reply { text: screen.loss(truth), is_last: true }
+    :quit => Reply { text: screen.goodbye, is_last: true }
+    :wants_help => Reply { text: screen.help() }
+    :wants_score => Reply { text: screen.no_score() }
   }
-
-  reply
 }
 
-// The reply has no receipt.
-pub fn Session.carry_out(edit self, command: Command) -> Reply {
+pub fn Session.carry_out(edit self, command: Command) -> Report {
   claim @par == old @par and is_outcome(command, old @play, @play)
-  claim result.is_last == ends_the_case(command, old @play)
+  claim is_true_report(result, command, old @play)
   claim @play.bill == old @play.bill + listed_price(command, old @play)
-  claim if @play.bill == old @play.bill and not is_new_test(command, old @play) {
-    identical(self, old self)
-  }
+  claim if result is not :bought(_, _) { identical(self, old self) }
 
   // Only a win or giving up looks at the true position.
-  claim if not result.is_last or command == :quit { Game.solution never called }
+  claim if result is not :solved(_) | :gave_up(_) { Game.solution never called }
 
   match command {
-    :buy(test) => Reply { text: @buy(test) }
+    :buy(test) => @buy(test)
     :guess(number) => @guess(number)
-    :hint => {
-      suggestion = @play.hint()
-      Reply { text: screen.hint(@play, suggestion) }
-    }
-    :names => Reply { text: @names() }
-    :notebook => Reply { text: screen.notebook_page(@play) }
-    :look => Reply { text: screen.scrap(@play.notebook) }
-    :help => Reply { text: screen.help() }
-    :score => Reply { text: commands.Mistake.unknown.message }  // Only a tour has one.
-    :give_up => @concede()
-    :quit => Reply { text: "The case stays open.", is_last: true }
+    :hint => @hint()
+    :names => @names()
+    :notebook => :unchanged(screen.notebook_page(@play))
+    :look => :unchanged(screen.scrap(@play.notebook))
+    :give_up => :gave_up(@concede())
+    :quit => :quit
+    :help => :wants_help
+    :score => :wants_score
   }
 }
 
-fn Session.buy(edit self, test: Test) -> Text {
+fn Session.buy(edit self, test: Test) -> Report {
   // The answer that's put into words is the true one.
   claim before screen.clue_text(clue) {
     clue == :answered(test, test.answer_at((old @play).solution()))
@@ -125,12 +149,18 @@ fn Session.buy(edit self, test: Test) -> Text {
 
   before = @play.notebook
   answer = screen.clue_text(:answered(test, @play.buy(test)))
-  if before.has_answer(test) { return "{answer}. You knew that already, so it's free." }
-  if test.is_free(before.marks) { return "{answer}. That's an even cell, so it's free." }
-  "{answer}. {screen.progress(before, @play.notebook)}"
+  if before.has_answer(test) {
+    return :unchanged("{answer}. You knew that already, so it's free.")
+  }
+
+  if test.is_free(before.marks) {
+    return :bought("{answer}. That's an even cell, so it's free.", 0)
+  }
+
+  :bought("{answer}. {screen.progress(before, @play.notebook)}", test.price(before.marks))
 }
 
-fn Session.guess(edit self, number: Int) -> Reply {
+fn Session.guess(edit self, number: Int) -> Report {
   // A wrong guess is explained from the notebook as it was, so it's never blamed on itself.
   claim before screen.wrong_guess(notes, tried) {
     identical(notes, old @play.notebook) and tried == number
@@ -138,34 +168,37 @@ fn Session.guess(edit self, number: Int) -> Reply {
 
   level = @play.notebook.level
   if not (window.first_center <= number <= level.last) {
-    return Reply { text: "N is a number from {screen.range(level)}. There's no charge for that." }
+    return :unchanged("N is a number from {screen.range(level)}. There's no charge for that.")
   }
 
   if @play.has_guessed(number) {
-    return Reply { text: "N is not {number.with_commas()}. You tried that already, so it's free." }
+    return :unchanged("N is not {number.with_commas()}. You tried that already, so it's free.")
   }
 
   before = @play.notebook
-  if @play.guess(number) {
-    return @close("Found! N is {number.with_commas()}.\n{screen.rating(@play.bill, @par)}")
-  }
-
-  Reply { text: screen.wrong_guess(before, number) }
+  if @play.guess(number) { return :solved(@play.solution()) }
+  :bought(screen.wrong_guess(before, number), game.wrong_guess_price)
 }
 
-fn Session.names(edit self) -> Text {
-  if @play.buy_names() { return screen.names(@play) }
-  "There are too many to name. Narrow them down to {game.max_names} first."
+fn Session.hint(edit self) -> Report {
+  given = @play.hints_given
+  suggestion = @play.hint()
+  answer = screen.hint(@play, suggestion)
+  is_new = suggestion is some(test) and not given.has(test)
+  if is_new { :bought(answer, game.hint_price) } else { :unchanged(answer) }
+}
+
+fn Session.names(edit self) -> Report {
+  is_new = not @play.has_names
+  if not @play.buy_names() {
+    return :unchanged("There are too many to name. Narrow them down to {game.max_names} first.")
+  }
+
+  answer = screen.names(@play)
+  if is_new { :bought(answer, game.names_price) } else { :unchanged(answer) }
 }
 
 pub fn Session.pay_old_even_price(edit self) { @play.pay_old_even_price() }
 
-// The reply to giving up, with `excuse` at the start of its last line.
-pub fn Session.concede(self, excuse: Str = "") -> Reply {
-  @close("{excuse}N was {@play.solution().number.with_commas()}.")
-}
-
-// The verdict comes last, so that the picture doesn't push it off the screen.
-fn Session.close(self, verdict: Str) -> Reply {
-  Reply { text: "{screen.reveal_position(@play.solution())}\n\n{verdict}", is_last: true }
-}
+// The true position, for a player who has lost the case.
+pub fn Session.concede(self) -> Position { @play.solution() }

@@ -29,6 +29,25 @@ test "a test's reply has its answer, what it ruled out and the bill" {
   expect session.respond("notebook").text.ends_with("Still possible: 5,002")
 }
 
+test "each command's report says what it did, and what it cost" {
+  var session = sample()
+  expect session.carry_out(:names) is :unchanged(_)
+  for (command, price) in [
+    (Command.hint, 1),
+    (Command.buy(:factor(0)), 0),
+    (Command.buy(:difference(0, window.center)), 3),
+    (Command.guess(5003), 3),
+    (Command.names, 4),
+  ] {
+    expect session.carry_out(command) is :bought(_, paid) and paid == price
+    expect session.carry_out(command) is :unchanged(_)
+  }
+
+  truth = Position { number: 5002, facing: :east }
+  expect session.carry_out(:guess(5002)) == :solved(truth)
+  expect session.carry_out(:give_up) == :gave_up(truth)
+}
+
 test "the suggested command can be typed as it's printed" {
   var session = sample()
   (command, _) = session.respond("hint").text.trim_prefix("Try ").cut(',')
@@ -186,7 +205,7 @@ test "a hint says that guessing is cheaper just when it turns out so, at the wor
 
   loop {
     if wants_names { _ = session.respond("names") }
-    advice = session.carry_out(:hint).text
+    :bought(advice, _) | :unchanged(advice) = session.carry_out(:hint) else panic("it's answered")
     (command, _) = (advice.strip_prefix("Try ") else break).cut(',')
     guessing = cost_of_guessing_last(session)
     price = session.charge_for(command)

@@ -209,8 +209,8 @@ pub fn Tour.respond(edit self, line: [u8]) -> Reply {
   @carry_out(command)
 }
 
-// Tries the command on a copy of the case, so that the price and the reply are just those of a
-// single case. The copy is kept only if the purse can pay.
+// A hint's or a guess's price is known only once it's been tried. So the command is tried on a copy
+// of the case, which is kept only if it bought something that the purse can pay for.
 fn Tour.carry_out(edit self, command: Command) -> Reply {
   require not @is_finished()
   claim is_step(command, old self, self)
@@ -229,40 +229,34 @@ fn Tour.carry_out(edit self, command: Command) -> Reply {
     @purse == old @purse
       and @latest.session.play.bill == play.bill
       and @latest.session.play.notebook.has_answer(:factor(cell))
-      and last Session.carry_out returned answer
-      and answer == result
+      and last Session.carry_out returned report
+      and report is :unchanged(answer) | :bought(answer, _)
+      and result == Reply { text: answer }
   }
 
   if command is :buy(:factor(cell)) {
     proof window.marks_show_even_cells(play.solution(), play.notebook.marks, cell)
   }
 
-  if command == :score { return Reply { text: @score() } }
-  if command == :help { return Reply { text: screen.help(is_tour: true) } }
-
   var trial = copy @latest.session
-  reply = trial.carry_out(command)
-  if reply.is_last and command != :quit {
-    return @close_case(command, if command == :give_up { :lost } else { :solved }, reply.text)
-  }
-
-  price = trial.play.bill - @latest.session.play.bill
-  is_new_clue = trial.play.notebook.entries.size > @latest.session.play.notebook.entries.size
-  if price == 0 and not is_new_clue { return reply }
-  if price > @purse {
-    if command is :guess(number) {
-      excuse = "N is not {number.with_commas()}, and you can't pay for the guess. "
-      return @close_case(command, :lost, @latest.session.concede(excuse).text)
+  match trial.carry_out(command) {
+    :unchanged(answer) => Reply { text: answer }
+    :bought(answer, price) if price <= @purse => {
+      @record.moves.push(command)
+      @purse -= price
+      @latest.session = trial
+      Standing { spent, par, .. } = @latest.standing(:open)
+      Reply { text: screen.with_receipt(answer, price, spent, par, @purse) }
     }
-
-    return Reply { text: refusal(price, @purse) }
+    :bought(_, _) if command is :guess(number) =>
+      @close_case(command, :lost, screen.unpaid_guess(number, @latest.session.concede()))
+    :bought(_, price) => Reply { text: refusal(price, @purse) }
+    :solved(truth) => @close_case(command, :solved, screen.win(truth, trial.play.bill, trial.par))
+    :gave_up(truth) => @close_case(command, :lost, screen.loss(truth))
+    :quit => Reply { text: screen.goodbye, is_last: true }
+    :wants_help => Reply { text: screen.help(is_tour: true) }
+    :wants_score => Reply { text: @score() }
   }
-
-  @record.moves.push(command)
-  @purse -= price
-  receipt = screen.receipt(price, trial.play.bill, trial.par, @purse)
-  @latest.session = trial
-  if price == 0 { reply } else { Reply { text: "{reply.text}\n{receipt}" } }
 }
 
 // Opens the next case too, if there is one.
