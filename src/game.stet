@@ -10,9 +10,6 @@ pub const hint_price = 1
 pub const wrong_guess_price = 3
 pub const names_price = 4
 
-// What an even cell's factor cost before it was free. A saved tour may have paid it.
-pub const old_even_price = 1
-
 // The most suspects whose names can be bought.
 pub const max_names = 8
 
@@ -22,7 +19,6 @@ pub type Game {
   pub readonly bill: Int = 0,
   pub readonly hints_given: List<Test> = [],
   pub readonly has_names: Bool = false,
-  pub readonly evens_paid_for: Int = 0,  // at the old price
 }
   claim @notebook.suspects.has(@truth)
   claim shows(@truth, @notebook.marks)
@@ -32,7 +28,6 @@ pub type Game {
   // The bill is the price of what the player holds, and they hold nothing twice.
   claim @bill
     == @notebook.entries.sum(entry => price_of(entry.clue, @notebook.marks))
-      + @evens_paid_for * old_even_price
       + @hints_given.size * hint_price
       + if @has_names { names_price } else { 0 }
   claim every later in 0..@notebook.entries.size {
@@ -208,12 +203,6 @@ pub fn Game.guessing_cost(self) -> Int? {
   count = @notebook.suspects.size
   if count > max_names { return none }
   (count - 1) * wrong_guess_price + if @has_names { 0 } else { names_price }
-}
-
-// For resuming a tour only.
-pub fn Game.pay_old_even_price(edit self) {
-  @bill += old_even_price
-  @evens_paid_for += 1
 }
 
 // For the end of a case only.

@@ -13,8 +13,8 @@ import ./tour { Tour }
 claim never uses Game.solution except [Session.carry_out, Session.concede]
 claim never uses Session.concede except [Session.carry_out, Tour.carry_out]
 
-// Only resuming a tour charges for an even cell, as it plays the old moves again.
-claim never uses Game.pay_old_even_price except [Tour.replay]
+// Only resuming a tour adds a surcharge.
+claim never uses Tour.charge_as_before except [Tour.replay]
 
 // A tour is played only through its file, and nothing else writes a file.
 claim never uses Tour.respond except [SavedTour.respond]

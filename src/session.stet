@@ -41,14 +41,12 @@ pub spec fn is_outcome(command: Command, before: Game, after: Game) -> Bool {
     :hint => after.solution() == truth
       and identical(after.notebook, before.notebook)
       and after.has_names == before.has_names
-      and after.evens_paid_for == before.evens_paid_for
       and before.hints_given.is_prefix_of(after.hints_given)
       and after.hints_given.size <= before.hints_given.size + 1
     :names if before.notebook.suspects.size <= game.max_names => after.solution() == truth
       and identical(after.notebook, before.notebook)
       and after.has_names
       and after.hints_given == before.hints_given
-      and after.evens_paid_for == before.evens_paid_for
     else => identical(after, before)
   }
 }
@@ -197,8 +195,6 @@ fn Session.names(edit self) -> Report {
   answer = screen.names(@play)
   if is_new { :bought(answer, game.names_price) } else { :unchanged(answer) }
 }
-
-pub fn Session.pay_old_even_price(edit self) { @play.pay_old_even_price() }
 
 // The true position, for a player who has lost the case.
 pub fn Session.concede(self) -> Position { @play.solution() }

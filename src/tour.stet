@@ -2,7 +2,6 @@
 import json { Json }
 import ./commands { Command }
 import ./dealer
-import ./game
 import ./levels { Level }
 import ./screen { coins }
 import ./session { Reply, Session, is_new_test, is_outcome, listed_price }
@@ -19,15 +18,18 @@ type Status = open | solved | lost
 
 data Standing { status: Status, spent: Int, par: Int }
 
-// The briefing is kept, since it describes the case as it was dealt.
-data Case { session: Session, briefing: Text }
+data Case {
+  session: Session,
+  briefing: Text,      // This is kept, since it describes the case as it was dealt.
+  surcharge: Int = 0,  // paid on top of the bill, by Tour.charge_as_before
+}
 
 // The tour's number, and each command that has changed it. The rest follows from playing those
 // again, so this has nothing that the player doesn't know.
 pub data Record {
   tour: Number,
   moves: List<Command>,
-  old_moves: Size,  // how many of the first moves were made before even cells were free
+  old_moves: Size,  // how many of the first moves were saved by version 1
 }
 
 pub Record is Json {
@@ -38,7 +40,6 @@ pub Record is Json {
   }
 }
 
-// A record from when an even cell's factor cost a coin.
 data RecordV1 { tour: Number, moves: List<Command> }
 pub RecordV1 is Json
 
@@ -55,6 +56,7 @@ pub type Tour {
 spec fn Case.is_fresh(self, number: Number, index: Int) -> Bool {
   0 <= index < case_count
     and identical(@session.play, dealer.deal(route[index], u64(10 * number + index + 1)))
+    and @surcharge == 0
 }
 
 fn case_seed(number: Number, index: Int) -> u64 { u64(10 * number + index + 1) }
@@ -80,8 +82,10 @@ pub fn random_number() -> Number {
   }
 }
 
+fn Case.spent(self) -> Int { @session.play.bill + @surcharge }
+
 fn Case.standing(self, status: Status) -> Standing {
-  Standing { status, spent: @session.play.bill, par: @session.par }
+  Standing { status, spent: @spent(), par: @session.par }
 }
 
 pub fn Tour.new(number: Number) -> Tour {
@@ -111,13 +115,21 @@ pub fn Tour.replay(record: Record) -> Tour? {
   tour
 }
 
-// Takes the coin that an old move paid, if it's free today. A refund would change what followed,
-// and could reopen a lost case. Returns false if the purse couldn't have paid.
+// An even cell's factor is free today, but it cost this much when tours were saved as version 1. A
+// refund would change what followed, and could reopen a lost case. So a record counts its
+// `old_moves`, and replaying one of those takes the coin again, as a surcharge on its case.
+const old_even_price = 1
+
+// Call this just after replaying an old move. Returns false if the purse couldn't have paid.
 fn Tour.charge_as_before(edit self, move: Command) -> Bool {
+  // Whatever leaves the purse is counted as spent, and the case itself is left alone.
+  claim @purse + @latest.surcharge == old @purse + old @latest.surcharge
+  claim identical(@latest.session, old @latest.session)
+
   if not (move is :buy(test) and test.is_free(@latest.session.play.notebook.marks)) { return true }
-  if @purse < game.old_even_price { return false }
-  @purse -= game.old_even_price
-  @latest.session.pay_old_even_price()
+  if @purse < old_even_price { return false }
+  @purse -= old_even_price
+  @latest.surcharge += old_even_price
   true
 }
 
@@ -166,6 +178,7 @@ pub spec fn is_step(command: Command, before: Tour, after: Tour) -> Bool {
   Session { play, par } = before.latest.session
   price = listed_price(command, play)
   status = before.verdict(command)
+  spent = play.bill + before.latest.surcharge
   is_recorded = after.record.tour == before.record.tour
     and after.record.moves == before.record.moves + [command]
     and after.record.old_moves == before.record.old_moves
@@ -173,7 +186,7 @@ pub spec fn is_step(command: Command, before: Tour, after: Tour) -> Bool {
   if status != :open {
     kept = if status == :solved { before.purse } else { 0 }
     is_recorded
-      and after.closed == before.closed + [Standing { status, spent: play.bill, par }]
+      and after.closed == before.closed + [Standing { status, spent, par }]
       and if after.closed.size == case_count {
         after.purse == kept
       } else {
@@ -187,6 +200,7 @@ pub spec fn is_step(command: Command, before: Tour, after: Tour) -> Bool {
       and is_outcome(command, play, after.latest.session.play)
       and after.latest.session.play.bill == play.bill + price
       and after.latest.session.par == par
+      and after.latest.surcharge == before.latest.surcharge
       and after.latest.briefing == before.latest.briefing
   } else {
     identical(after, before)
@@ -238,6 +252,7 @@ fn Tour.carry_out(edit self, command: Command) -> Reply {
     proof window.marks_show_even_cells(play.solution(), play.notebook.marks, cell)
   }
 
+  par = @latest.session.par
   var trial = copy @latest.session
   match trial.carry_out(command) {
     :unchanged(answer) => Reply { text: answer }
@@ -245,13 +260,12 @@ fn Tour.carry_out(edit self, command: Command) -> Reply {
       @record.moves.push(command)
       @purse -= price
       @latest.session = trial
-      Standing { spent, par, .. } = @latest.standing(:open)
-      Reply { text: screen.with_receipt(answer, price, spent, par, @purse) }
+      Reply { text: screen.with_receipt(answer, price, @latest.spent(), par, @purse) }
     }
     :bought(_, _) if command is :guess(number) =>
       @close_case(command, :lost, screen.unpaid_guess(number, @latest.session.concede()))
     :bought(_, price) => Reply { text: refusal(price, @purse) }
-    :solved(truth) => @close_case(command, :solved, screen.win(truth, trial.play.bill, trial.par))
+    :solved(truth) => @close_case(command, :solved, screen.win(truth, @latest.spent(), par))
     :gave_up(truth) => @close_case(command, :lost, screen.loss(truth))
     :quit => Reply { text: screen.goodbye, is_last: true }
     :wants_help => Reply { text: screen.help(is_tour: true) }
