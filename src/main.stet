@@ -4,6 +4,7 @@ import io
 import ./dealer
 import ./game { Game }
 import ./levels { Level }
+import ./route
 import ./saved_tour { SavedTour }
 import ./screen
 import ./session { Session }
@@ -30,7 +31,8 @@ data Options {
   file: cli.File?,  // play five cases on one purse, and keep them in FILE
 }
   where file is none or level is none, "--tour can't be used with --level",
-    file is none or (case else 0) <= tour.last_number, "a tour's --case has to be from 0 to 999,999"
+    file is none or (case else 0) <= route.last_number,
+    "a tour's --case has to be from 0 to 999,999"
 
 Options is cli.Cli {
   level as "-l --level", case as "-c --case NUMBER", file as "--tour FILE"
@@ -86,7 +88,7 @@ fn play_tour(take saved: SavedTour, greeting: Str) {
 }
 
 // Resumes the tour in the file, or starts one there.
-fn take_tour(path: Path, wanted: tour.Number?) {
+fn take_tour(path: Path, wanted: route.Number?) {
   // A new tour is the one that was chosen, or else one whose two easy cases have different marks.
   claim before SavedTour.start(_, started) {
     match wanted {
@@ -97,7 +99,7 @@ fn take_tour(path: Path, wanted: tour.Number?) {
   }
 
   saved = SavedTour.load(path) else {
-    started = SavedTour.start(path, wanted else tour.random_number())
+    started = SavedTour.start(path, wanted else route.random_number())
     return play_tour(started, started.tour.opening())
   }
 

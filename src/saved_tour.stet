@@ -3,6 +3,7 @@ import file_changes { Snapshot }
 import io
 import json
 import ./commands
+import ./route
 import ./session { Reply }
 import ./tour { Record, Tour }
 
@@ -58,7 +59,7 @@ fn save(path: Path, seen: Snapshot, record: Record) -> Snapshot {
   saved
 }
 
-pub fn SavedTour.start(path: Path, number: tour.Number) -> SavedTour {
+pub fn SavedTour.start(path: Path, number: route.Number) -> SavedTour {
   claim if succeeds {
     last save(to, _, record) returned _ and to == path and record == result.tour.record
   }

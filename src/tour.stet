@@ -1,17 +1,13 @@
-// Five cases in a row, all paid for from one purse.
-import json { Json }
+// The rules of a tour: five cases in a row, all paid for from one purse.
+part tour_record
+
 import ./commands { Command }
 import ./dealer
-import ./levels { Level }
+import ./route { Number, case_count }
 import ./screen { coins }
 import ./session { Reply, Session, is_new_test, is_outcome, listed_price }
 import ./window
 
-pub const last_number = 999_999
-pub type Number = Int where 0 <= it <= last_number
-
-const case_count = 5
-const route: [Level; case_count] = [:easy, :easy, :normal, :normal, :hard]
 const starting_purse = 5
 
 type Status = open | solved | lost
@@ -23,25 +19,6 @@ data Case {
   briefing: Text,      // This is kept, since it describes the case as it was dealt.
   surcharge: Int = 0,  // paid on top of the bill, by Tour.charge_as_before
 }
-
-// The tour's number, and each command that has changed it. The rest follows from playing those
-// again, so this has nothing that the player doesn't know.
-pub data Record {
-  tour: Number,
-  moves: List<Command>,
-  old_moves: Size,  // how many of the first moves were saved by version 1
-}
-
-pub Record is Json {
-  is_saved = true
-  version = 2
-  fn upgrade(take old: RecordV1) -> Record {
-    Record { tour: old.tour, old_moves: old.moves.size, moves: old.moves }
-  }
-}
-
-data RecordV1 { tour: Number, moves: List<Command> }
-pub RecordV1 is Json
 
 pub type Tour {
   pub readonly record: Record,
@@ -55,31 +32,19 @@ pub type Tour {
 // Whether this is the tour's case at that index, with nothing bought yet.
 spec fn Case.is_fresh(self, number: Number, index: Int) -> Bool {
   0 <= index < case_count
-    and identical(@session.play, dealer.deal(route[index], u64(10 * number + index + 1)))
+    and identical(
+      @session.play,
+      dealer.deal(route.case_levels[index], u64(10 * number + index + 1)),
+    )
     and @surcharge == 0
 }
-
-fn case_seed(number: Number, index: Int) -> u64 { u64(10 * number + index + 1) }
 
 fn deal_case(number: Number, index: Int) -> Case {
   claim result.is_fresh(number, index)
 
-  seed = case_seed(number, index)
-  session = Session(dealer.deal(route[index], seed))
+  seed = route.case_seed(number, index)
+  session = Session(dealer.deal(route.case_levels[index], seed))
   Case { briefing: screen.briefing(session.play.notebook, seed, session.par), session }
-}
-
-fn scrap_of(number: Number, index: Int) -> window.Marks {
-  dealer.deal(route[index], case_seed(number, index)).notebook.marks
-}
-
-// Easy has only about a hundred scraps, so some tours show the same one twice. Those are passed
-// over here, and not dealt anew, since a tour that's chosen or saved has to stay as it is.
-pub fn random_number() -> Number {
-  loop {
-    number = Random.below(last_number + 1)
-    if scrap_of(number, 0) != scrap_of(number, 1) { return number }
-  }
 }
 
 fn Case.spent(self) -> Int { @session.play.bill + @surcharge }
@@ -96,41 +61,6 @@ pub fn Tour.new(number: Number) -> Tour {
   first = deal_case(number, 0)
   record = Record { tour: number, moves: [], old_moves: 0 }
   Tour { record, purse: starting_purse + first.session.par, latest: first }
-}
-
-// Returns none if play couldn't have left this record.
-pub fn Tour.replay(record: Record) -> Tour? {
-  claim if result is some(tour) { tour.record == record }
-
-  if record.old_moves > record.moves.size { return none }
-  var tour = Tour(record.tour)
-  tour.record.old_moves = record.old_moves
-  for index, move in record.moves {
-    if tour.is_finished() or not move.can_be_typed() { return none }
-    _ = tour.carry_out(move)
-    if tour.record.moves.size == index { return none }  // It changed nothing.
-    if index < record.old_moves and not tour.charge_as_before(move) { return none }
-  }
-
-  tour
-}
-
-// An even cell's factor is free today, but it cost this much when tours were saved as version 1. A
-// refund would change what followed, and could reopen a lost case. So a record counts its
-// `old_moves`, and replaying one of those takes the coin again, as a surcharge on its case.
-const old_even_price = 1
-
-// Call this just after replaying an old move. Returns false if the purse couldn't have paid.
-fn Tour.charge_as_before(edit self, move: Command) -> Bool {
-  // Whatever leaves the purse is counted as spent, and the case itself is left alone.
-  claim @purse + @latest.surcharge == old @purse + old @latest.surcharge
-  claim identical(@latest.session, old @latest.session)
-
-  if not (move is :buy(test) and test.is_free(@latest.session.play.notebook.marks)) { return true }
-  if @purse < old_even_price { return false }
-  @purse -= old_even_price
-  @latest.surcharge += old_even_price
-  true
 }
 
 pub fn Tour.is_finished(self) -> Bool { @closed.size == case_count }
@@ -151,7 +81,9 @@ fn Tour.score(self) -> Text {
 
   var text = "TOUR {@record.tour}\n"
   for index, Standing { status, spent, par } in standings {
-    text.add("{index + 1}. {route[index].name}: {status.name}, spent {spent}, par {par}\n")
+    text.add(
+      "{index + 1}. {route.case_levels[index].name}: {status.name}, spent {spent}, par {par}\n"
+    )
   }
 
   solved = @closed.count(standing => standing.status == :solved)

@@ -13,18 +13,6 @@ test "a tour opens with 5 coins and its first par, above the case's own briefing
     == "TOUR 12, case 1 of 5, purse 11\n{screen.briefing(single.play.notebook, 121, 6)}"
 }
 
-test "a random tour is drawn again just when its two easy cases show the same scrap" {
-  number = each(0..=140)
-  Random.below.answer_next(number)
-  Random.below.answer_next(7)
-  expect random_number() == if number is 1 | 50 | 108 | 119 | 138 { 7 } else { number }
-}
-
-test "a random tour is drawn again as often as it takes" {
-  for number in [1, 50, 50, 108, 999_999] { Random.below.answer_next(number) }
-  expect random_number() == 999_999
-}
-
 test "every charge comes out of the purse, down to the last coin" {
   var tour = Tour(12)
   expect tour.respond("hint").text.ends_with("\n[Paid 1 coin. Spent 1, par 6, purse 10.]")
