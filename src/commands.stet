@@ -23,14 +23,7 @@ pub fn Command.can_be_typed(self) -> Bool {
   }
 }
 
-pub table Mistake | message: Str {
-  unknown         | "I don't know that command. Type help for the list."
-  bad_cell        | "Name a cell by its column and row, from A1 to E5, or N for the center."
-  factor_usage    | "Name one cell, as in: factor B2"
-  diff_usage      | "Name one or two cells, as in: diff B2 C3"
-  same_cell       | "A cell minus itself is 0. Name two different cells."
-  bad_number      | "Name a whole number, as in: guess 4321"
-}
+pub type Mistake = unknown | bad_cell | factor_usage | diff_usage | same_cell | bad_number
 
 fn parse_cell(word: Str) -> Cell {
   if word == "n" { return window.center }

@@ -1,13 +1,16 @@
-// Everything that the player reads, as text. Nothing here prints.
+// Words every page and reply of the game, with the notebook's reasoning from explain.stet.
+// Nothing here prints, or changes the game.
 import ./clues { Clue, Test }
-import ./commands
+import ./commands { Mistake }
 import ./explain { term }
 import ./game { Game }
 import ./hints
 import ./levels { Level }
 import ./notebook { Entry, Notebook }
 import ./primes
+import ./route
 import ./spiral { Point }
+import ./standings { Standing }
 import ./window { Cell, Center, Position, Steps, cell_name, center }
 
 pub fn coins(count: Int) -> Text { count.with_noun("coin", "coins") }
@@ -55,7 +58,7 @@ pub fn scrap(notes: Notebook) -> Text {
   })
 }
 
-pub fn range(level: Level) -> Text { "{window.first_center} to {level.last.with_commas()}" }
+fn range(level: Level) -> Text { "{window.first_center} to {level.last.with_commas()}" }
 
 pub fn briefing(notes: Notebook, seed: u64, par: Int) -> Text {
   facing = if notes.level.may_turn { "It may have been turned" } else { "North is at the top" }
@@ -81,7 +84,7 @@ const purse_warning = """
 
 pub fn help(is_tour: Bool = false) -> Text {
   warning = if is_tour { "\n\n{purse_warning}" } else { "" }
-  score = if is_tour {
+  score_row = if is_tour {
     "\n  score              the tour's cases so far, and your purse"
   } else {
     ""
@@ -101,7 +104,7 @@ pub fn help(is_tour: Bool = false) -> Text {
       names          {game.names_price}   the numbers still possible, once there are {game.max_names} or fewer
       guess 4321     {game.wrong_guess_price}   if it's wrong, and free if it's right
       notebook           what you know, and what it rules out
-      look               the scrap, with the factors you have bought{score}
+      look               the scrap, with the factors you have bought{score_row}
       give up, quit      with the answer, or without
 
     f, d, g, n and l are short for factor, diff, guess, notebook and look.
@@ -110,7 +113,19 @@ pub fn help(is_tour: Bool = false) -> Text {
     """
 }
 
-pub fn clue_text(clue: Clue) -> Text {
+pub table correction(mistake: Mistake) -> Str {
+  :unknown      => "I don't know that command. Type help for the list."
+  :bad_cell     => "Name a cell by its column and row, from A1 to E5, or N for the center."
+  :factor_usage => "Name one cell, as in: factor B2"
+  :diff_usage   => "Name one or two cells, as in: diff B2 C3"
+  :same_cell    => "A cell minus itself is 0. Name two different cells."
+  :bad_number   => "Name a whole number, as in: guess 4321"
+}
+
+// A single case has no score, and its help lists none, so the word means nothing there.
+pub fn no_score() -> Text { correction(:unknown) }
+
+fn clue_text(clue: Clue) -> Text {
   match clue {
     :answered(:factor(cell), factor) => "{term(cell)}'s smallest factor is {factor.with_commas()}"
     :answered(:difference(a, b), gap) => "{term(a)} - {term(b)} = {gap.with_commas()}"
@@ -172,8 +187,18 @@ pub fn names(play: Game) -> Text {
   "Still possible: {numbers.join("  ")}"
 }
 
-// What the latest clue did, with the notebook's conclusion if that has changed.
-pub fn progress(before: Notebook, after: Notebook) -> Text {
+pub fn too_many_names() -> Text {
+  "There are too many to name. Narrow them down to {game.max_names} first."
+}
+
+pub fn repeated_test(clue: Clue) -> Text {
+  "{clue_text(clue)}. You knew that already, so it's free."
+}
+
+pub fn free_test(clue: Clue) -> Text { "{clue_text(clue)}. That's an even cell, so it's free." }
+
+// A new clue and what it did, with the notebook's conclusion if that has changed.
+pub fn progress(clue: Clue, before: Notebook, after: Notebook) -> Text {
   left = after.suspects.size
   gone = before.suspects.size - left
   tally = if gone == 0 {
@@ -183,7 +208,16 @@ pub fn progress(before: Notebook, after: Notebook) -> Text {
   }
 
   conclusion = explain.conclusion(after)
-  if conclusion == explain.conclusion(before) { tally } else { "{tally}\n{conclusion}" }
+  news = if conclusion == explain.conclusion(before) { "" } else { "\n{conclusion}" }
+  "{clue_text(clue)}. {tally}{news}"
+}
+
+pub fn out_of_range(level: Level) -> Text {
+  "N is a number from {range(level)}. There's no charge for that."
+}
+
+pub fn repeated_guess(number: Int) -> Text {
+  "N is not {number.with_commas()}. You tried that already, so it's free."
 }
 
 // Says whether the player could have known better. `notes` is from before the guess.
@@ -259,6 +293,15 @@ fn reveal_position(truth: Position) -> Text {
     """
 }
 
+fn rating(bill: Int, par: Int) -> Text {
+  if bill < par {
+    return "*** Master detective: {coins(bill)}, {par - bill} under par."
+  }
+
+  if bill == par { return "** Inspector: {coins(bill)}, exactly par." }
+  "* Constable: {coins(bill)}, {bill - par} over par."
+}
+
 // The verdict comes last, so that the picture doesn't push it off the screen.
 fn ending(truth: Position, verdict: Str) -> Text { "{reveal_position(truth)}\n\n{verdict}" }
 
@@ -268,15 +311,7 @@ pub fn win(truth: Position, spent: Int, par: Int) -> Text {
 
 pub fn loss(truth: Position) -> Text { ending(truth, "N was {truth.number.with_commas()}.") }
 
-pub fn unpaid_guess(number: Int, truth: Position) -> Text {
-  excuse = "N is not {number.with_commas()}, and you can't pay for the guess."
-  ending(truth, "{excuse} N was {truth.number.with_commas()}.")
-}
-
 pub const goodbye = "The case stays open."
-
-// A single case has no score, and its help lists none, so the word means nothing there.
-pub fn no_score() -> Text { commands.Mistake.unknown.message }
 
 // What cost nothing gets no receipt. Only a tour has a purse.
 pub fn with_receipt(answer: Str, paid: Int, spent: Int, par: Int, purse: Int? = none) -> Text {
@@ -285,11 +320,30 @@ pub fn with_receipt(answer: Str, paid: Int, spent: Int, par: Int, purse: Int? = 
   "{answer}\n[Paid {coins(paid)}. Spent {spent}, par {par}{balance}.]"
 }
 
-fn rating(bill: Int, par: Int) -> Text {
-  if bill < par {
-    return "*** Master detective: {coins(bill)}, {par - bill} under par."
+// The rest is for tours alone.
+
+pub fn tour_opening(number: route.Number, index: Int, purse: Int, case_briefing: Str) -> Text {
+  "TOUR {number}, case {index + 1} of {route.case_count}, purse {purse}\n{case_briefing}"
+}
+
+pub fn score(number: route.Number, cases: [Standing], purse: Int) -> Text {
+  var text = "TOUR {number}\n"
+  for index, Standing { status, spent, par } in cases {
+    level = route.case_levels[index]
+    text.add("{index + 1}. {level.name}: {status.name}, spent {spent}, par {par}\n")
   }
 
-  if bill == par { return "** Inspector: {coins(bill)}, exactly par." }
-  "* Constable: {coins(bill)}, {bill - par} over par."
+  solved = cases.count(standing => standing.status == :solved)
+  "{text}Solved {solved} of {route.case_count}, purse {purse}."
 }
+
+pub fn refusal(price: Int, purse: Int) -> Text {
+  "That costs {coins(price)}, and your purse holds {purse}."
+}
+
+pub fn unpaid_guess(number: Int, truth: Position) -> Text {
+  excuse = "N is not {number.with_commas()}, and you can't pay for the guess."
+  ending(truth, "{excuse} N was {truth.number.with_commas()}.")
+}
+
+pub fn followed_by(page: Str, next_page: Str) -> Text { "{page}\n\n{next_page}" }

@@ -1,5 +1,5 @@
-// Turns each line from the player into a move in the game, and a reply.
-import ./clues { Test }
+// Carries out a player's commands in one case, and says what each did.
+import ./clues { Clue, Test }
 import ./commands { Command }
 import ./dealer
 import ./game { Game, has_learned }
@@ -104,7 +104,7 @@ pub fn Session.respond(edit self, line: [u8]) -> Reply {
     identical(@play, old @play) and not result.is_last
   }
 
-  command = commands.parse(line) catch mistake { return Reply { text: mistake.message } }
+  command = commands.parse(line) catch mistake { return Reply { text: screen.correction(mistake) } }
   match @carry_out(command) {
     :unchanged(answer) => Reply { text: answer }
     :bought(answer, price) => Reply { text: screen.with_receipt(answer, price, @play.bill, @par) }
@@ -146,16 +146,10 @@ fn Session.buy(edit self, test: Test) -> Report {
   }
 
   before = @play.notebook
-  answer = screen.clue_text(:answered(test, @play.buy(test)))
-  if before.has_answer(test) {
-    return :unchanged("{answer}. You knew that already, so it's free.")
-  }
-
-  if test.is_free(before.marks) {
-    return :bought("{answer}. That's an even cell, so it's free.", 0)
-  }
-
-  :bought("{answer}. {screen.progress(before, @play.notebook)}", test.price(before.marks))
+  clue = Clue.answered(test, @play.buy(test))
+  if before.has_answer(test) { return :unchanged(screen.repeated_test(clue)) }
+  if test.is_free(before.marks) { return :bought(screen.free_test(clue), 0) }
+  :bought(screen.progress(clue, before, @play.notebook), test.price(before.marks))
 }
 
 fn Session.guess(edit self, number: Int) -> Report {
@@ -166,12 +160,10 @@ fn Session.guess(edit self, number: Int) -> Report {
 
   level = @play.notebook.level
   if not (window.first_center <= number <= level.last) {
-    return :unchanged("N is a number from {screen.range(level)}. There's no charge for that.")
+    return :unchanged(screen.out_of_range(level))
   }
 
-  if @play.has_guessed(number) {
-    return :unchanged("N is not {number.with_commas()}. You tried that already, so it's free.")
-  }
+  if @play.has_guessed(number) { return :unchanged(screen.repeated_guess(number)) }
 
   before = @play.notebook
   if @play.guess(number) { return :solved(@play.solution()) }
@@ -188,10 +180,7 @@ fn Session.hint(edit self) -> Report {
 
 fn Session.names(edit self) -> Report {
   is_new = not @play.has_names
-  if not @play.buy_names() {
-    return :unchanged("There are too many to name. Narrow them down to {game.max_names} first.")
-  }
-
+  if not @play.buy_names() { return :unchanged(screen.too_many_names()) }
   answer = screen.names(@play)
   if is_new { :bought(answer, game.names_price) } else { :unchanged(answer) }
 }

@@ -4,15 +4,12 @@ part tour_record
 import ./commands { Command }
 import ./dealer
 import ./route { Number, case_count }
-import ./screen { coins }
+import ./screen
 import ./session { Reply, Session, is_new_test, is_outcome, listed_price }
+import ./standings { Standing, Status }
 import ./window
 
 const starting_purse = 5
-
-type Status = open | solved | lost
-
-data Standing { status: Status, spent: Int, par: Int }
 
 data Case {
   session: Session,
@@ -66,32 +63,19 @@ pub fn Tour.new(number: Number) -> Tour {
 pub fn Tour.is_finished(self) -> Bool { @closed.size == case_count }
 
 pub fn Tour.opening(self) -> Text {
-  "TOUR {@record.tour}, case {@closed.size + 1} of {case_count}, purse {@purse}\n{@latest.briefing}"
+  screen.tour_opening(@record.tour, @closed.size, @purse, @latest.briefing)
 }
 
 // What a player sees on coming back to the tour.
 pub fn Tour.recap(self) -> Text {
   if @is_finished() { return @score() }
-  "{@opening()}\n\n{screen.notebook_page(@latest.session.play)}"
+  screen.followed_by(@opening(), screen.notebook_page(@latest.session.play))
 }
 
 fn Tour.score(self) -> Text {
-  var standings = copy @closed
-  if not @is_finished() { standings.push(@latest.standing(:open)) }
-
-  var text = "TOUR {@record.tour}\n"
-  for index, Standing { status, spent, par } in standings {
-    text.add(
-      "{index + 1}. {route.case_levels[index].name}: {status.name}, spent {spent}, par {par}\n"
-    )
-  }
-
-  solved = @closed.count(standing => standing.status == :solved)
-  "{text}Solved {solved} of {case_count}, purse {@purse}."
-}
-
-fn refusal(price: Int, purse: Int) -> Text {
-  "That costs {coins(price)}, and your purse holds {purse}."
+  var cases = copy @closed
+  if not @is_finished() { cases.push(@latest.standing(:open)) }
+  screen.score(@record.tour, cases, @purse)
 }
 
 // How the command closes the open case, or :open if it doesn't.
@@ -151,7 +135,7 @@ pub fn Tour.respond(edit self, line: [u8]) -> Reply {
   // Nothing can change without the record, so there's nothing else to save.
   claim if @record == old @record { identical(self, old self) }
 
-  command = commands.parse(line) catch mistake { return Reply { text: mistake.message } }
+  command = commands.parse(line) catch mistake { return Reply { text: screen.correction(mistake) } }
   @carry_out(command)
 }
 
@@ -166,7 +150,7 @@ fn Tour.carry_out(edit self, command: Command) -> Reply {
   // What was tried on the copy isn't shown to a player who can't pay for it.
   spec price_asked = listed_price(command, old @latest.session.play)
   claim if price_asked > old @purse and command is not :guess(_) {
-    result.text == refusal(price_asked, @purse)
+    result.text == screen.refusal(price_asked, @purse)
   }
 
   // Whatever the purse holds, an even cell's factor is given, and takes nothing from it.
@@ -196,7 +180,7 @@ fn Tour.carry_out(edit self, command: Command) -> Reply {
     }
     :bought(_, _) if command is :guess(number) =>
       @close_case(command, :lost, screen.unpaid_guess(number, @latest.session.concede()))
-    :bought(_, price) => Reply { text: refusal(price, @purse) }
+    :bought(_, price) => Reply { text: screen.refusal(price, @purse) }
     :solved(truth) => @close_case(command, :solved, screen.win(truth, @latest.spent(), par))
     :gave_up(truth) => @close_case(command, :lost, screen.loss(truth))
     :quit => Reply { text: screen.goodbye, is_last: true }
@@ -213,10 +197,10 @@ fn Tour.close_case(edit self, command: Command, status: Status, ending: Str) -> 
   @closed.push(@latest.standing(status))
   if status == :lost { @purse = 0 }
   if @is_finished() {
-    return Reply { text: "{ending}\n\n{@score()}", is_last: true }
+    return Reply { text: screen.followed_by(ending, @score()), is_last: true }
   }
 
   @latest = deal_case(@record.tour, @closed.size)
   @purse += @latest.session.par
-  Reply { text: "{ending}\n\n{@opening()}" }
+  Reply { text: screen.followed_by(ending, @opening()) }
 }
