@@ -199,10 +199,22 @@ pub fn Game.buy_names(edit self) -> Bool {
 }
 
 // The most that it can cost to win by guessing from the names, or none if those aren't for sale.
-pub fn Game.guessing_cost(self) -> Int? {
+fn Game.guessing_cost(self) -> Int? {
   count = @notebook.suspects.size
   if count > max_names { return none }
   (count - 1) * wrong_guess_price + if @has_names { 0 } else { names_price }
+}
+
+// The most that guessing from the names can cost, if that's less than the test's price.
+pub fn Game.cheaper_guessing(self, test: Test) -> Int? {
+  // Guessing is advised exactly when the names and every wrong guess cost less than the test.
+  spec left = @notebook.suspects.size
+  spec worst = 3 * (left - 1) + if @has_names { 0 } else { 4 }
+  claim (result is not none) == (left <= 8 and worst < test.price(@notebook.marks))
+  claim if result is some(cost) { cost == worst }
+
+  cost = try @guessing_cost()
+  if cost < test.price(@notebook.marks) { cost } else { none }
 }
 
 // For the end of a case only.

@@ -37,6 +37,17 @@ test "names are sold only when few are left, and only once" {
   expect game.buy_names() and game.buy_names() and game.bill == 7
 }
 
+test "guessing is cheaper only if the names are for sale, and it beats the test's price" {
+  var game = sample()
+  expect game.cheaper_guessing(:factor(7)) is none
+  _ = game.buy(:difference(0, center))
+  expect game.cheaper_guessing(:factor(7)) == 4
+  expect game.cheaper_guessing(:difference(1, center)) is none
+  _ = game.buy_names()
+  expect game.cheaper_guessing(:difference(1, center)) == 0
+  expect game.cheaper_guessing(:factor(0)) is none  // It's free, and a tie isn't cheaper.
+}
+
 test "there's no case outside the level, or without a prime" {
   expect Game.at(:easy, Position { number: 10_001, facing: :north }) is none
   expect Game.at(:easy, Position { number: 5002, facing: :east }) is none

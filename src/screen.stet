@@ -1,5 +1,5 @@
 // Words every page and reply of the game, with the notebook's reasoning from explain.stet.
-// Nothing here prints, or changes the game.
+// Nothing here prints, or decides what a move does.
 import ./clues { Clue, Test }
 import ./commands { Mistake }
 import ./explain { term }
@@ -160,23 +160,20 @@ pub fn hint(play: Game, suggestion: Test?) -> Text {
     none => hints.is_one_number(play.notebook.suspects)
   }
 
-  // Guessing is advised exactly when the names and every wrong guess cost less than the test.
-  spec left = play.notebook.suspects.size
-  spec worst = 3 * (left - 1) + if play.has_names { 0 } else { 4 }
-  claim before guessing_advice(cost) { cost == worst }
-  claim (guessing_advice called)
-    == (suggestion is some(test) and left <= 8 and worst < test.price(play.notebook.marks))
+  // The advice is shown whenever the game has it, and with the game's figure.
+  spec advice = if suggestion is some(test) { play.cheaper_guessing(test) } else { none }
+  claim before guessing_advice(cost) { advice == cost }
+  claim (guessing_advice called) == (advice is not none)
 
   test = suggestion else return last_hint(play)
   notes = play.notebook
   groups = hints.groups(test, notes.suspects)
   largest = hints.worst_case(test, notes.suspects)
-  price = test.price(notes.marks)
   var text = """
-    Try {command_for(test)}, for {coins(price)}.
+    Try {command_for(test)}, for {coins(test.price(notes.marks))}.
     It splits the {positions(notes.suspects.size)} into {groups.size} groups, and leaves at most {largest.with_commas()}.
     """
-  if play.guessing_cost() is some(cost) and cost < price { text.add("\n{guessing_advice(cost)}") }
+  if play.cheaper_guessing(test) is some(cost) { text.add("\n{guessing_advice(cost)}") }
   text
 }
 
