@@ -2,6 +2,7 @@
 import ./clues { Clue, Test, answers }
 import ./levels { Level, allows }
 import ./primes
+import ./search
 import ./spiral { Side, lies_on }
 import ./window { Cell, Center, Marks, Position, shows }
 
@@ -26,75 +27,10 @@ pub spec fn fits_all(entries: [Entry], position: Position) -> Bool {
   every entry in entries { entry.clue.fits(position) }
 }
 
-fn is_look_alike(position: Position, marks: Marks, table: primes.Table) -> Bool {
-  claim result == shows(position, marks)
-
-  for cell in 0..window.cell_count {
-    if table.has(position.number_in(cell)) != marks[cell] { return false }
-  }
-
-  true
-}
-
-// The dealer may search a whole level a dozen times for one case, so this has to be quick.
-fn look_alikes(level: Level, marks: Marks) -> List<Position> {
-  claim every position: Position {
-    result.has(position) == (allows(level, position) and shows(position, marks))
-  }
-
-  claim result.all_distinct(position => position)
-
-  table = primes.Table.below(window.highest_in_sight(level.last) + 1)
-  facings = level.facings()
-  prime_cells = window.marked_cells(marks)
-  has_prime = marks.has(true)
-  is_center_even = window.is_even(window.center, marks)
-  var found = List<Position>()
-  for number in window.first_center..level.last + 1 {
-    // Each position is tried once, so none is found twice.
-    invariant found.all_distinct(position => position)
-
-    // All of the look-alikes below this number have been found.
-    invariant every seen: Position {
-      found.has(seen) == (seen.number < number and allows(level, seen) and shows(seen, marks))
-    }
-
-    // A prime tells whether N is even, which rules out half of the numbers.
-    if has_prime and (number % 2 == 0) != is_center_even {
-      prove every seen: Position { seen.number != number or not shows(seen, marks) } by {
-        if shows(seen, marks) { window.marks_show_even_cells(seen, marks, window.center) }
-      }
-
-      continue
-    }
-
-    middle = spiral.locate(number)
-    for at, facing in facings {
-      // So have those at this number, in the facings that are done.
-      invariant every seen: Position {
-        found.has(seen)
-          == ((seen.number < number or (seen.number == number and facings[..at].has(seen.facing)))
-            and allows(level, seen)
-            and shows(seen, marks))
-      }
-
-      // Primes are rare, so most positions fail at the first of these.
-      if not prime_cells.all(cell => table.has(window.number_around(middle, facing, cell))) {
-        continue
-      }
-
-      position = Position { number, facing }
-      if is_look_alike(position, marks, table) { found.push(position) }
-    }
-  }
-
-  found
-}
-
 pub fn Notebook.new(level: Level, marks: Marks) -> Notebook {
   claim result.level == level and result.marks == marks and result.entries.is_empty()
 
-  Notebook { level, marks, entries: [], suspects: look_alikes(level, marks) }
+  Notebook { level, marks, entries: [], suspects: search.look_alikes(level, marks) }
 }
 
 pub fn Notebook.record(edit self, clue: Clue) {

@@ -47,10 +47,10 @@ pub fn Position.number_in(self, cell: Cell) -> Int {
   claim 25 < result <= highest_in_sight(@number)
   claim if cell == center { result == @number }
 
-  spiral.number_at(@point_at(cell % width - reach, reach - cell / width))
+  number_around(spiral.locate(@number), @facing, cell)
 }
 
-// The same, for a search that locates each center once for all of its facings and cells.
+// The cell's number, in the window that has this point in its middle.
 pub fn number_around(middle: Point, facing: Compass, cell: Cell) -> Int {
   spiral.number_at(step(middle, facing, cell % width - reach, reach - cell / width))
 }
