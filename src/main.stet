@@ -38,8 +38,24 @@ Options is cli.Cli {
   level as "-l --level", case as "-c --case NUMBER", file as "--tour FILE"
 }
 
+// The next line that isn't blank, or none at the end of the input.
+fn next_line(edit input: io.Reader) -> List<u8>? {
+  loop {
+    line = try input.read_line()
+    if not line.trim().is_empty() { return line }
+  }
+}
+
+// A single case saves nothing, so playing on unseen does no harm. It leaves lost output to the
+// runtime, which ends it quietly with 141 at a closed pipe, and otherwise with 101 when it's over.
+fn show_unchecked(text: Str) { Console.print("{text}\n") }
+
+// A tour saves each move, so playing on unseen would spend the purse for good. This fails as soon
+// as the text can't be written, and the game then exits with 1.
+fn show_or_fail(text: Str) { io.write_stdout("{text}\n\n") }
+
 // Plays until the case is closed or the input ends.
-fn play(level: Level, seed: u64) {
+fn play_case(level: Level, seed: u64) {
   // No line is played once the case has ended.
   claim before Session.respond(_, _) {
     every Session.respond(_, _) returned reply { not reply.is_last }
@@ -47,17 +63,13 @@ fn play(level: Level, seed: u64) {
 
   dealt = dealer.deal(level, seed)
   var session = Session(dealt), input = io.stdin()
-  Console.print("{screen.briefing(dealt.notebook, seed, session.par)}\n")
-  while input.read_line() is some(line) {
-    if line.trim().is_empty() { continue }
+  show_unchecked(screen.briefing(dealt.notebook, seed, session.par))
+  while next_line(edit input) is some(line) {
     reply = session.respond(line)
-    Console.print("{reply.text}\n")
+    show_unchecked(reply.text)
     if reply.is_last { return }
   }
 }
-
-// Unlike Console.print, this fails if the text can't be written.
-fn show(text: Str) { io.write_stdout("{text}\n\n") }
 
 // Plays until the tour is finished, the player quits, the input ends or the output is lost.
 fn play_tour(take saved: SavedTour, greeting: Str) {
@@ -78,11 +90,10 @@ fn play_tour(take saved: SavedTour, greeting: Str) {
   }
 
   var input = io.stdin()
-  show(greeting)
-  while not saved.tour.is_finished() and input.read_line() is some(line) {
-    if line.trim().is_empty() { continue }
+  show_or_fail(greeting)
+  while not saved.tour.is_finished() and next_line(edit input) is some(line) {
     reply = saved.respond(line)
-    show(reply.text)
+    show_or_fail(reply.text)
     if reply.is_last { return }
   }
 }
@@ -117,7 +128,7 @@ fn run() {
     return take_tour(file.path(), options.case.map(case => Int(case)))
   }
 
-  play(options.level else :normal, options.case else u64(Random.below(1_000_000)))
+  play_case(options.level else :normal, options.case else u64(Random.below(1_000_000)))
 }
 
 fn main() -> u8 {
