@@ -24,7 +24,7 @@ pub fn look_alikes(level: Level, marks: Marks) -> List<Position> {
     }
 
     if target.has_wrong_parity(number) { continue }
-    for facing in target.facings_at(number) { found.push(Position { number, facing }) }
+    found.append(target.matches_at(number))
   }
 
   found
@@ -38,6 +38,7 @@ type Target {
   marked_cells: List<Cell>,
   is_center_even: Bool?,
 }
+  claim @facings.all_distinct(facing => facing)
   claim every cell in @marked_cells { @marks[cell] }
   claim if @is_center_even is some(is_even) {
     @marks.has(true) and is_even == window.is_even(window.center, @marks)
@@ -55,16 +56,30 @@ fn Target.new(level: Level, marks: Marks) -> Target {
   }
 }
 
-// The facings in which the window around this number shows the marks.
-fn Target.facings_at(self, number: Center) -> List<Compass> {
-  claim every facing: Compass {
-    result.has(facing) == (@facings.has(facing) and shows(Position { number, facing }, @marks))
+// The positions at this number, one for each facing that shows the marks.
+fn Target.matches_at(self, number: Center) -> List<Position> {
+  claim every seen: Position {
+    result.has(seen)
+      == (seen.number == number and @facings.has(seen.facing) and shows(seen, @marks))
   }
 
+  claim result.all_distinct(position => position)
+
   middle = spiral.locate(number)
-  @facings.filter(facing => {
-    not @lacks_a_prime(middle, facing) and @matches_every_cell(Position { number, facing })
-  })
+  var matches = List<Position>()
+  for at, facing in @facings {
+    // The facings that are done have given their matches.
+    invariant every seen: Position {
+      matches.has(seen)
+        == (seen.number == number and @facings[..at].has(seen.facing) and shows(seen, @marks))
+    }
+
+    if @lacks_a_prime(middle, facing) { continue }
+    position = Position { number, facing }
+    if @matches_every_cell(position) { matches.push(position) }
+  }
+
+  matches
 }
 
 // The first shortcut, which turns down half of the numbers.

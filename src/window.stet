@@ -28,6 +28,9 @@ pub type Marks = [Bool; cell_count]
 pub type Steps = Int where -100 <= it <= 100
 
 fn step(from: Point, facing: Compass, right: Steps, up: Steps) -> Point {
+  require from.lap() <= 500  // so that the result is still a Point
+  claim (result.lap() - from.lap()).abs() <= max(right.abs(), up.abs())
+
   Point { x, y } = from
   match facing {
     :north => Point { x: x + right, y: y + up }
