@@ -1,13 +1,5 @@
-// The window used here is drawn in remainders.tests.
-import ./clues { Test }
+import ./samples { notes_after }
 import ./window { Position }
-
-fn notes_after(tests: [Test]) -> Notebook {
-  truth = Position { number: 5002, facing: :east }
-  var notes = Notebook(:normal, truth.marks())
-  for test in tests { notes.record(:answered(test, test.answer_at(truth))) }
-  notes
-}
 
 test "a factor waits for its cell's distance" {
   expect reasons(notes_after([:factor(1)])) == """

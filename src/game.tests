@@ -1,12 +1,8 @@
+import ./samples { sample_game }
 import ./window { center }
 
-// 61 positions look like this one. C2 is the prime 5,003, and A2 is 4,453, which is 61 times 73.
-fn sample() -> Game {
-  Game.at(:normal, Position { number: 5002, facing: :east }) else panic("it's a fair case")
-}
-
 test "each test is answered truly, and paid for once" {
-  var game = sample()
+  var game = sample_game()
   expect game.buy(:factor(5)) == 61 and game.bill == 1
   expect game.buy(:factor(5)) == 61 and game.bill == 1
   expect game.buy(:difference(0, center)) == -548 and game.bill == 4
@@ -16,14 +12,14 @@ test "each test is answered truly, and paid for once" {
 }
 
 test "a wrong guess is paid for once, and the right one is free" {
-  var game = sample()
+  var game = sample_game()
   expect not game.guess(5003) and game.bill == 3
   expect not game.guess(5003) and game.bill == 3
   expect game.guess(5002) and game.bill == 3
 }
 
 test "a hint is paid for once, and costs nothing when there's none to give" {
-  var game = sample()
+  var game = sample_game()
   first = game.hint()
   expect first is not none and game.hint() == first and game.bill == 1
   _ = game.buy(:factor(7))
@@ -31,14 +27,14 @@ test "a hint is paid for once, and costs nothing when there's none to give" {
 }
 
 test "names are sold only when few are left, and only once" {
-  var game = sample()
+  var game = sample_game()
   expect not game.buy_names() and game.bill == 0
   _ = game.buy(:difference(0, center))
   expect game.buy_names() and game.buy_names() and game.bill == 7
 }
 
 test "guessing is cheaper only if the names are for sale, and it beats the test's price" {
-  var game = sample()
+  var game = sample_game()
   expect game.cheaper_guessing(:factor(7)) is none
   _ = game.buy(:difference(0, center))
   expect game.cheaper_guessing(:factor(7)) == 4

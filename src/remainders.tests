@@ -1,19 +1,4 @@
-// The window around 5,002, with east at the top:
-//
-//   4454  4725  5004  5291  5586
-//   4453  4724  5003# 5290  5585
-//   4452  4723# 5002  5289  5584
-//   4451# 4722  5001  5288  5583
-//   4450  4721# 5000  5287  5582
-import ./clues { Test }
-
-const truth = Position { number: 5002, facing: :east }
-
-fn notes_after(tests: [Test]) -> Notebook {
-  var notes = Notebook(:normal, truth.marks())
-  for test in tests { notes.record(:answered(test, test.answer_at(truth))) }
-  notes
-}
+import ./samples { notes_after }
 
 test "the marks alone say whether the center is even" {
   expect row_for(notes_after([]), 2).options() == [0]

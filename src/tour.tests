@@ -1,4 +1,4 @@
-import ./window { Cell, cell_name }
+import ./samples { Move }
 
 // In tour 12, N is 4,938 and then 4,896, and the first three pars are 6, 6 and 7.
 fn after(lines: [Str]) -> Tour {
@@ -7,11 +7,10 @@ fn after(lines: [Str]) -> Tour {
   tour
 }
 
-test "a tour opens with 5 coins and its first par, above the case's own briefing" {
-  single = Session(dealer.deal(:easy, 121))
-  expect Tour(12).opening()
-    == "TOUR 12, case 1 of 5, purse 11\n{screen.briefing(single.play.notebook, 121, 6)}"
-}
+// These empty the purse, and leave a few positions to tell apart.
+const wasted: [Str] = ["100", "101", "102", "factor a2", "factor a4"]
+
+// The purse
 
 test "every charge comes out of the purse, down to the last coin" {
   var tour = Tour(12)
@@ -20,9 +19,6 @@ test "every charge comes out of the purse, down to the last coin" {
   expect tour.respond("names").text.ends_with("\n[Paid 4 coins. Spent 8, par 6, purse 3.]")
   expect tour.respond("4700").text.ends_with("\n[Paid 3 coins. Spent 11, par 6, purse 0.]")
 }
-
-// These empty the purse, and leave a few positions to tell apart.
-const wasted: [Str] = ["100", "101", "102", "factor a2", "factor a4"]
 
 test "what the purse can't pay for is refused, and changes nothing" {
   (line, price) = each(
@@ -86,6 +82,8 @@ test "too many to name is still the answer when the names couldn't be paid for" 
   expect tour.purse == 1 and tour.respond("names").text.starts_with("There are too many to name.")
 }
 
+// From one case to the next
+
 test "a right guess wins on any purse, and what's left carries over" {
   var tour = after(["hint"])
   expect tour.respond("4938").text
@@ -114,6 +112,20 @@ test "the last tour's five cases rise in level, and only the fifth ends it" {
   }
 
   expect tour.is_finished() and tour.purse == 0
+}
+
+// The opening, the recap, the score and help
+
+test "a tour opens with 5 coins and its first par, above the case's own briefing" {
+  single = Session(dealer.deal(:easy, 121))
+  expect Tour(12).opening()
+    == "TOUR 12, case 1 of 5, purse 11\n{screen.briefing(single.play.notebook, 121, 6)}"
+}
+
+test "the recap has the present purse, the first briefing and then the notebook" {
+  var tour = after(["factor b1", "names"])
+  expect tour.recap()
+    == "{Tour(12).opening().replace("purse 11", "purse 6")}\n\n{tour.respond("notebook").text}"
 }
 
 test "the score is free, shows the cases opened so far, and follows the fifth" {
@@ -146,16 +158,36 @@ test "help lists the score and ends with a warning, and is otherwise as in a sin
     """
 }
 
+test "help has warned of any move that loses the case and the purse" (
+  number: Number,
+  moves: List<Move>,
+) {
+  set_time_limit(120s)
+  var tour = Tour(number)
+  for move in moves {
+    help = tour.respond("help").text
+    _ = tour.respond(move.line(tour.latest.session.play))
+    standing = tour.closed.first() else continue
+    if standing.status == :lost {
+      warning = match move {
+        :give_up => "giving up loses the case and empties your purse"
+        :guess(_) => "So does a wrong guess that you can't pay for"
+        else => panic("help has no warning for {move}")
+      }
+
+      expect help.contains(warning)
+    }
+
+    return
+  }
+}
+
+// The record and its replay
+
 test "the record has just the commands that changed the tour" {
   tour = after(["f c2", "hint", "hint", "look", "x", "99", "4700", "4700", "score", "4938", "quit"])
   expect tour.record
     == Record { tour: 12, moves: [:hint, :guess(4700), :guess(4938)], old_moves: 0 }
-}
-
-test "the recap has the present purse, the first briefing and then the notebook" {
-  var tour = after(["factor b1", "names"])
-  expect tour.recap()
-    == "{Tour(12).opening().replace("purse 11", "purse 6")}\n\n{tour.respond("notebook").text}"
 }
 
 test "a record that play couldn't have left is refused" {
@@ -178,21 +210,6 @@ test "a record that play couldn't have left is refused" {
   expect Tour.replay(Record { tour: 12, moves, old_moves: each(0, moves.size) }) is none
 }
 
-type Move = factor(Cell) | diff(Cell, Cell) | guess(u16) | win | hint | names | score | give_up
-
-fn Move.line(self, tour: Tour) -> Text {
-  match self {
-    :factor(cell) => "factor {cell_name(cell)}"
-    :diff(a, b) => "diff {cell_name(a)} {cell_name(b)}"
-    :guess(number) => "guess {number}"
-    :win => "guess {tour.latest.session.play.solution().number}"
-    :hint => "hint"
-    :names => "names"
-    :score => "score"
-    :give_up => "give up"
-  }
-}
-
 test "after any moves, replaying the record gives the very same tour" (
   number: Number,
   moves: List<Move>,
@@ -201,32 +218,8 @@ test "after any moves, replaying the record gives the very same tour" (
   var tour = Tour(number)
   for move in moves {
     // Later cases are slow to deal.
-    if tour.closed.size < 2 { _ = tour.respond(move.line(tour)) }
+    if tour.closed.size < 2 { _ = tour.respond(move.line(tour.latest.session.play)) }
   }
 
   expect Tour.replay(tour.record) == tour
-}
-
-test "help has warned of any move that loses the case and the purse" (
-  number: Number,
-  moves: List<Move>,
-) {
-  set_time_limit(120s)
-  var tour = Tour(number)
-  for move in moves {
-    help = tour.respond("help").text
-    _ = tour.respond(move.line(tour))
-    standing = tour.closed.first() else continue
-    if standing.status == :lost {
-      warning = match move {
-        :give_up => "giving up loses the case and empties your purse"
-        :guess(_) => "So does a wrong guess that you can't pay for"
-        else => panic("help has no warning for {move}")
-      }
-
-      expect help.contains(warning)
-    }
-
-    return
-  }
 }
