@@ -217,8 +217,7 @@ test "after any moves, replaying the record gives the very same tour" (
   set_time_limit(120s)
   var tour = Tour(number)
   for move in moves {
-    // Later cases are slow to deal.
-    if tour.closed.size < 2 { _ = tour.respond(move.line(tour.latest.session.play)) }
+    if not tour.is_finished() { _ = tour.respond(move.line(tour.latest.session.play)) }
   }
 
   expect Tour.replay(tour.record) == tour
