@@ -6,14 +6,13 @@ The referee shares no method with the game: it walks the spiral, sieves it and t
 import collections
 import itertools
 import operator
-import os
 import random
 import re
-import subprocess
+
+from player import CELLS, Game
 
 LEVELS = {"easy": (10_000, 1), "normal": (100_000, 4), "hard": (1_000_000, 4)}  # last, facings
 CROWDS = {"easy": 8, "normal": 100, "hard": 500}
-CELLS = [column + row for row in "12345" for column in "ABCDE"]
 WIDTH = 1041  # The ending's map reaches 19 steps beyond lap 500.
 SIZE = WIDTH * WIDTH
 
@@ -128,22 +127,14 @@ def conclusion(level, suspects, rows):
     )
 
 
-class Game:
+class Case(Game):
+    """One case, whose replies come without the commas in their numbers."""
+
     def __init__(self, level, case):
-        self.process = subprocess.Popen(
-            [os.environ["PROGRAM"], "--level", level, "--case", str(case)],
-            stdin=subprocess.PIPE, stdout=subprocess.PIPE, text=True, bufsize=1,
-        )
+        super().__init__("--level", level, "--case", case)
 
     def ask(self, command):
-        """Returns all output up to here, found by following the command with a known mistake."""
-        self.process.stdin.write(f"{command}\nover\n")
-        text = ""
-        for line in self.process.stdout:
-            if line.startswith("I don't know"):
-                break
-            text += line
-        return re.sub(r"(?<=\d),(?=\d)", "", text)
+        return re.sub(r"(?<=\d),(?=\d)", "", super().ask(command))
 
 
 def find(pattern, text):
@@ -215,7 +206,7 @@ class Referee:
     """Makes moves in one case, keeps its own notebook and bill, and expects each whole reply."""
 
     def __init__(self, level, case):
-        self.level, self.game = level, Game(level, case)
+        self.level, self.game = level, Case(level, case)
         briefing = self.game.ask("")
         rows = re.findall(r"(?m)^  \d (.*)", briefing)
         self.marks = [mark == "#" for row in rows for mark in re.findall("[.#]", row)]
@@ -353,7 +344,7 @@ class Referee:
 
 
 def true_number(level, case):
-    return find(r"N was (\d+)", Game(level, case).ask("give up"))[0]
+    return find(r"N was (\d+)", Case(level, case).ask("give up"))[0]
 
 
 def play(level, case):

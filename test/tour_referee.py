@@ -2,8 +2,8 @@
 """Plays random tours with the built program, $PROGRAM, and expects every byte that it prints.
 
 Each move is first made in the same case played singly, which referee.py checks. The purse, the
-refusals and the score are worked out here, from the ticket's words. Now and then the tour is killed
-and resumed.
+refusals and the score are worked out here, from the rules of a tour in README.md and NOTES.md. Now and
+then the tour is killed and resumed.
 """
 import concurrent.futures
 import os
@@ -11,30 +11,10 @@ import random
 import re
 import subprocess
 
+from player import CELLS, Game
+
 LEVELS = ["easy", "easy", "normal", "normal", "hard"]
-CELLS = [column + row for row in "12345" for column in "ABCDE"]
-UNKNOWN = "I don't know that command. Type help for the list.\n\n"
 RECEIPT = re.compile(r"\[Paid (\d+) coins?\. Spent (\d+), par \d+(\.\])\n\n$")
-
-
-class Game:
-    def __init__(self, *arguments):
-        self.process = subprocess.Popen(
-            [os.environ["PROGRAM"], *map(str, arguments)],
-            stdin=subprocess.PIPE, stdout=subprocess.PIPE, text=True, bufsize=1,
-        )
-
-    def ask(self, command):
-        """Returns all output up to here, found by following the command with a known mistake."""
-        self.process.stdin.write(f"{command}\nover\n")
-        text = ""
-        while not text.endswith(UNKNOWN) and (line := self.process.stdout.readline()):
-            text += line
-        return text.removesuffix(UNKNOWN)
-
-    def kill(self):
-        self.process.kill()
-        self.process.wait()
 
 
 class Case:
