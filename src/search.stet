@@ -2,6 +2,7 @@
 //
 // The dealer may search a whole level a dozen times for one case, so two shortcuts turn most
 // positions down before all of their cells are compared. Neither turns down one that matches.
+// What runs for every number is `inline`, so that it's quick even in the tests' unoptimized build.
 import ./levels { Level, allows }
 import ./primes
 import ./spiral { Compass, Point }
@@ -57,7 +58,7 @@ fn Target.new(level: Level, marks: Marks) -> Target {
 }
 
 // The positions at this number, one for each facing that shows the marks.
-fn Target.matches_at(self, number: Center) -> List<Position> {
+inline fn Target.matches_at(self, number: Center) -> List<Position> {
   claim every seen: Position {
     result.has(seen)
       == (seen.number == number and @facings.has(seen.facing) and shows(seen, @marks))
@@ -83,7 +84,7 @@ fn Target.matches_at(self, number: Center) -> List<Position> {
 }
 
 // The first shortcut, which turns down half of the numbers.
-fn Target.has_wrong_parity(self, number: Center) -> Bool {
+inline fn Target.has_wrong_parity(self, number: Center) -> Bool {
   claim every position: Position {
     if result and position.number == number { not shows(position, @marks) }
   } by {
@@ -96,7 +97,9 @@ fn Target.has_wrong_parity(self, number: Center) -> Bool {
 }
 
 // The second shortcut. Primes are rare, so most windows fail at the first cell that's marked.
-fn Target.lacks_a_prime(self, middle: Point, facing: Compass) -> Bool {
+inline fn Target.lacks_a_prime(self, middle: Point, facing: Compass) -> Bool {
+  proved require middle.lap() <= spiral.last_lap
+
   @marked_cells.any(cell => not @table.has(window.number_around(middle, facing, cell)))
 }
 

@@ -2,6 +2,7 @@
 // Lap k is the square ring k steps from the origin, and ends in the southeast with (2k + 1)².
 
 pub const last_number = 1_000_000
+pub const last_lap = 500  // the one that last_number is on
 
 // A number that a player can stand on. These lie within 500 steps of the origin, and Coordinate
 // leaves room to look around from there.

@@ -27,8 +27,8 @@ pub type Marks = [Bool; cell_count]
 // A distance from the center, as the player sees it.
 pub type Steps = Int where -100 <= it <= 100
 
-fn step(from: Point, facing: Compass, right: Steps, up: Steps) -> Point {
-  require from.lap() <= 500  // so that the result is still a Point
+inline fn step(from: Point, facing: Compass, right: Steps, up: Steps) -> Point {
+  proved require from.lap() <= spiral.last_lap
   claim (result.lap() - from.lap()).abs() <= max(right.abs(), up.abs())
 
   Point { x, y } = from
@@ -54,7 +54,9 @@ pub fn Position.number_in(self, cell: Cell) -> Int {
 }
 
 // The cell's number, in the window that has this point in its middle.
-pub fn number_around(middle: Point, facing: Compass, cell: Cell) -> Int {
+pub inline fn number_around(middle: Point, facing: Compass, cell: Cell) -> Int {
+  proved require middle.lap() <= spiral.last_lap
+
   spiral.number_at(step(middle, facing, cell % width - reach, reach - cell / width))
 }
 
