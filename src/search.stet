@@ -25,7 +25,7 @@ pub fn look_alikes(level: Level, marks: Marks) -> List<Position> {
     }
 
     if target.has_wrong_parity(number) { continue }
-    found.append(target.matches_at(number))
+    target.add_matches_at(number, edit found)
   }
 
   found
@@ -57,30 +57,27 @@ fn Target.new(level: Level, marks: Marks) -> Target {
   }
 }
 
-// The positions at this number, one for each facing that shows the marks.
-inline fn Target.matches_at(self, number: Center) -> List<Position> {
+// Adds a position for each facing in which the window around this number shows the marks.
+inline fn Target.add_matches_at(self, number: Center, edit found: List<Position>) {
   claim every seen: Position {
-    result.has(seen)
-      == (seen.number == number and @facings.has(seen.facing) and shows(seen, @marks))
+    found.has(seen)
+      == ((old found).has(seen)
+        or (seen.number == number and @facings.has(seen.facing) and shows(seen, @marks)))
   }
 
-  claim result.all_distinct(position => position)
-
   middle = spiral.locate(number)
-  var matches = List<Position>()
   for at, facing in @facings {
-    // The facings that are done have given their matches.
+    // The facings that are done have added their matches.
     invariant every seen: Position {
-      matches.has(seen)
-        == (seen.number == number and @facings[..at].has(seen.facing) and shows(seen, @marks))
+      found.has(seen)
+        == ((old found).has(seen)
+          or (seen.number == number and @facings[..at].has(seen.facing) and shows(seen, @marks)))
     }
 
     if @lacks_a_prime(middle, facing) { continue }
     position = Position { number, facing }
-    if @matches_every_cell(position) { matches.push(position) }
+    if @matches_every_cell(position) { found.push(position) }
   }
-
-  matches
 }
 
 // The first shortcut, which turns down half of the numbers.
