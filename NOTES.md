@@ -31,36 +31,32 @@ None.
 15. A random new tour's two easy cases never have the same marks in the same cells.
 
 ## Other rules
-- The spiral has 2 to the east of 1, and winds counterclockwise. Lap k ends with (2k + 1)².
-- "Turned sideways" is any number of quarter turns. The window is never mirrored.
-- N is at least 100, so the number 1, which has no smallest factor, is never in the window.
-- A dealt window has three or four primes, and doesn't look the same upside down. At least 8
-  positions match it on easy, 100 on normal and 500 on hard.
-- For free, the notebook gives the count of the positions still possible, their stretch and the
-  remainders, but not their names.
+- A dealt window doesn't look the same upside down. At least 8 positions match it on easy, 100 on normal
+  and 500 on hard.
+- For free, the notebook gives the count of the positions still possible, the run of whole sides that
+  holds them and the remainders, but not their names.
 - Par is worked out from where I really stand, so it's a faint clue. The notebook doesn't use it.
-- Outside a tour, coins never run out.
-- Finishing under par earns three stars, at par two, and over par one.
 - Repeating a test, a reversed difference, a hint, a wrong guess or the names is free. So are a
   mistyped line, a guess outside the level's range, and a hint when there's no test to suggest.
 - An even cell's factor, N's included, gets a one-line reply with no receipt. From then on it's on the
   scrap and in the notebook, like one that was bought, and asking again is a repeated test.
 - Any other new test is charged for even if it rules nothing out, since it can still add a remainder.
-- A wrong guess rules that number out, and is told which evidence, if any, had already done so.
+- A wrong guess rules that number out.
 - Once the names are bought, the notebook keeps showing them, and so does a hint with no test to
   suggest.
 - A prime mark rules out a remainder by every divisor in the notebook, except that prime itself.
 - On the scrap, a prime whose factor was bought keeps its mark, as in #5003.
 - A win or giving up reveals the position. Quitting or the end of input doesn't. All exit with 0.
-- Commands may be in either case, N can stand for C3, and a bare number is a guess.
+- A single case whose output is lost ends quietly with 141 at a closed pipe. Otherwise it plays on, and
+  then says so and exits with 101.
 
 ## Other rules of a tour
 - Spent, par and the rating are for one case alone. Only a receipt's purse is the tour's.
 - Whatever is free stays free on an empty purse, and a hint may suggest a test that I can't pay for.
 - A lost case reveals the position, and the move that lost it adds nothing to Spent. A tour's help ends
   by warning of both ways to lose.
-- A new tour is saved before its opening is printed. After that, only a change writes the file. An even
-  cell's factor is a change the first time, though it's free.
+- Once a tour has started, only a change writes its file. An even cell's factor is a change the first
+  time, though it's free.
 - Of two games on one file, the first to move goes on. The other stops at its next change, since saving
   that would erase a move that was answered.
 - If a save fails after it has replaced the file, the game tries once to finish it. If that fails too,

@@ -1,15 +1,33 @@
 # Lost on the Spiral
 
-A number detective puzzle for the terminal. You see a 5 by 5 scrap of the prime spiral, with only
-the primes marked and perhaps turned sideways. Name N, the number at its center, for as few coins
-as you can.
+This is a number detective puzzle for the terminal. Write the counting numbers in a square spiral, as
+below, and mark the primes. That's the prime spiral, and its marks gather along diagonal streaks.
 
-    stet build                   # writes tmp/main
-    tmp/main                     # a random case, with N up to 100,000
-    tmp/main --level easy        # up to 10,000, and never turned
-    tmp/main --level hard        # up to 1,000,000
+    17  16  15  14  13
+    18   5   4   3  12
+    19   6   1   2  11
+    20   7   8   9  10
+    21  22  23  24  25
+
+You are lost somewhere on it. You see a 5 by 5 scrap with only the primes marked, and have to name N,
+the number at its center. Clues cost coins, and the aim is to spend as few as you can.
+
+The game uses a few words of its own:
+- A **lap** is one ring of the spiral. Lap 1 is 2 to 9, and lap 2 is 10 to 25.
+- A **side** is a straight quarter of a lap. North is at the top, so the east side of lap 2 is 10 to 13.
+- A **position** is a place where you might be: a number for N, and which way the scrap faces. A scrap
+  may be turned by any number of quarter turns, but it's never mirrored.
+
+## Playing a case
+One puzzle is called a case. Build the game with `stet build`, and then start it in one of these ways.
+
+    tmp/main                     # a random normal case, with N from 100 to 100,000
+    tmp/main --level easy        # N is up to 10,000, and the scrap is never turned
+    tmp/main --level hard        # N is up to 1,000,000
     tmp/main --case 1            # the same case every time
-    tmp/main --tour my.tour      # five cases on one purse, saved as you go
+
+Type one command on each line, in capitals or not. Name a cell by its column and row, or type N for the
+center. A factor or a difference that you buy is called a test.
 
 | Command | Coins | What it does |
 |-|-|-|
@@ -17,13 +35,20 @@ as you can.
 | `diff B2 D4` | 3 | gives B2 minus D4, or with one cell, that cell minus N |
 | `hint` | 1 | suggests a test that is sure to rule something out, and says if guessing is cheaper |
 | `names` | 4 | lists the numbers still possible, once there are 8 or fewer |
-| `guess 4321` | 3 if wrong | names N |
+| `guess 4321`, or just `4321` | 3 if wrong | names N |
 | `notebook` | | shows what each clue ruled out, and N's remainders with their reasons |
-| `score` | | in a tour, shows the cases so far and the purse |
-| `look`, `help`, `give up`, `quit` | | |
+| `look`, `help` | | show the scrap again, or the commands |
+| `give up`, `quit` | | end the case, with the answer or without it |
 
-Par is the price of the tests that the hints would suggest, plus the names. To beat it, do the last
-step yourself. Here is case 1, without the lines about the bill:
+In a single case, your coins never run out. Par is the price of the tests that the hints would suggest,
+plus the names. A win earns three stars under par, two at par and one over it. To beat par, do the last
+step yourself. In this example, the player types `factor E3` and then `diff A1`.
+
+    $ tmp/main --case 1
+    LOST ON THE SPIRAL    normal case 1, par 8 coins
+
+    You are standing on N, a number from 100 to 100,000, in the brackets.
+    This scrap of the spiral has a # on each prime. It may have been turned.
 
          A   B   C   D   E
       1  #   .   .   .   .
@@ -32,132 +57,80 @@ step yourself. Here is case 1, without the lines about the bill:
       4  .   .   .   #   .
       5  .   .   #   .   .
 
+    The cells beside a # are even, and so on across the scrap, like a checkerboard.
+    The scrap matches 367 positions. Which is yours?
+    Buy a clue with factor B2 (1 coin, but 12 for a #) or diff B2 C3 (3 coins).
+    Or type notebook, hint, guess NUMBER or help.
+
     factor E3
     E3's smallest factor is 11. That rules out 343 positions, and leaves 24.
       N is somewhere from 2,402 to 95,791.
       Divided by 2, N leaves 1.
       Of those 93,390 numbers, the remainders alone rule out all but 46,695.
+    [Paid 1 coin. Spent 1, par 8.]
 
     diff A1
     A1 - N = 560. That rules out 23 positions, and leaves 1.
       N is on the west side of lap 34, from 4,626 to 4,693.
       Divided by 66, N leaves 57, and 4,626 leaves 6.
       Of those 68 numbers, the remainders alone rule out all but 1.
+    [Paid 3 coins. Spent 4, par 8.]
 
-So N is 57 - 6 past 4,626, and `guess 4677` wins, at 4 under par.
+The side begins with 4,626, which leaves 6 when it's divided by 66, and N leaves 57. So N is 51 further
+on, and `guess 4677` wins, at 4 under par.
 
-## Tours
-`--tour FILE` resumes the tour in FILE, or starts one there. A new tour is random, unless `--case T`
-chooses one from 0 to 999,999. Tour T is cases 10T+1 to 10T+5: two easy, two normal and one hard.
-A random tour's two easy cases never have the same marks in the same cells. Only a random tour's easy
-cases are compared, so a tour that you choose or have saved may repeat a scrap, as tour 138 does.
+## Playing a tour
+A tour is five cases on one purse: two easy, two normal and one hard. `tmp/main --tour my.tour` resumes
+the tour in that file, or starts one there. A new tour is random, unless `--case T` chooses one from 0
+to 999,999. Tour T is cases 10T+1 to 10T+5. A tour that you choose or have saved may show the same
+scrap twice, as tour 138 does, but a random tour's two easy cases always differ.
 
-The purse starts with 5 coins. Each case adds its par as it opens, every charge comes out of it, and
-what's left carries over. A test, a hint or the names that you can't pay for is refused, but an even
-cell's factor is free on any purse. A right guess always wins. Giving up, or a wrong guess that you
-can't pay for, loses the case and empties the purse. Either way the next case opens, and after the
-fifth you get the score:
+The purse starts with 5 coins. Each case adds its par as it opens, every charge comes out of the purse,
+and what's left carries over. A test, a hint or the names that you can't pay for is refused. A right
+guess always wins. Giving up, or a wrong guess that you can't pay for, loses the case and empties the
+purse. Either way the next case opens. Type `score` to see how you're doing, or wait for the final
+score after the fifth case.
 
-    TOUR 7
-    1. easy: solved, spent 2, par 6
-    2. easy: lost, spent 1, par 5
-    3. normal: solved, spent 1, par 5
-    4. normal: solved, spent 3, par 6
-    5. hard: solved, spent 1, par 7
-    Solved 4 of 5, purse 13.
+Each change is saved before it's answered, so you can stop however you like. The file is one line of
+JSON, with the tour's number and your moves. A tour from the days when an even cell's factor cost a coin
+resumes just as you left it, and those factors are free from then on. An older release can't open a tour
+once this one has saved it.
 
-Each change is saved before it's answered, so stop however you like. FILE is one line of JSON, with
-the tour's number and the moves that changed it. Resuming plays those again, so a release that changed
-the dealing, par, hints or prices would change saved tours too. That's why FILE also counts the moves
-that were made when an even cell's factor cost a coin. Those keep their price, so an older tour resumes
-just as you left it. An older release can't open a tour once this one has saved it.
-
-The game exits with 2 for `--tour` with `--level`, or a T that's out of range or isn't the saved
-tour's. It exits with 1 if FILE can't be read or written, isn't a tour that play could have reached,
-or has been changed by another game in the meantime. It also exits with 1 as soon as its output can't be
-written, and plays no further line. A move whose own reply was lost stays saved.
+The game exits with 2 for `--tour` with `--level`, or for a T that's out of range or isn't the saved
+tour's. It exits with 1 if the file can't be read or written, isn't a tour that play could have reached,
+or has been changed by another game. A tour also stops with 1 as soon as its output can't be written.
 
 ## What's proved
-The proofs are about what the game works out. Reading your commands, drawing the scrap and wording the
-replies are only tested, and so is getting a saved tour back as you left it. The proofs don't rule out
-a crash or a hang.
+`stet prove` proves these for every case and every move. The proofs are about what the game works out,
+and not about how it's worded. They don't rule out a crash or a hang.
 
-- **The window.** The numbers count up from 1 along the spiral. A window is the 5 by 5 square around
-  N, turned and never mirrored, and its odd and even cells alternate like a checkerboard.
-- **Marks and answers.** A cell is marked exactly when its number is prime. Each factor that you buy
-  is the smallest, and each factor and difference is that of your true position.
-- **The notebook.** Its clues are just the tests that were answered and your wrong guesses, in order.
-  It holds exactly the level's positions that fit those and the marks, once each, and the true
-  position is always one of them.
-- **Remainders.** N meets every remainder that the notebook works out, alone or combined. Each of
-  those has a true reason, from a mark or a factor that you bought. N is inside the notebook's
-  stretch, and on its side and lap if it names one. The count of the numbers that the remainders
-  leave is exact.
-- **No remainder is missed.** The notebook works out N's remainders by 2, 3, 5, 7 and each factor that
-  you bought. For each divisor, it uses every mark and bought factor whose cell's distance from N leaves
-  a known remainder. That the settled remainders all go into the combined one is only tested.
-- **Hints.** A suggested test separates at least two of the positions still possible, so buying it
-  rules one out. There is always one while two different numbers are possible. The hint's figures are
-  exact: how the test splits the positions, and the most that it can leave.
-- **Guessing in place of a test.** A hint advises guessing exactly when 8 or fewer positions are left,
-  and 3 coins for each but one, plus 4 for the names unless you have them, is less than the test's price.
-  Buying the names and guessing among them never adds more than that figure to the bill.
-- **Guesses.** A guess is judged right exactly when it's N. A wrong one is blamed on the first piece
-  of evidence that had ruled it out, or on none if it was still possible.
-- **The price of a test.** A cell's factor is free if the number that's really there is even. Otherwise
-  it costs 12 coins for a prime, and 1 for the rest. A difference costs 3. A hint never suggests a free
-  test. In a tour, an even cell's factor is never refused, and takes nothing from the purse.
-- **The bill.** It's the total of the prices of your tests, wrong guesses, hints and names, with none
-  counted twice. Resuming an older tour also puts back on the bill what it paid for even cells, and
-  nothing else can charge for those. A repeated test or guess, a reversed difference, a mistyped line,
-  a guess outside the level, `notebook`, `look`, `help` and `score` change nothing. A suggested test or
-  the list of names is given only once it's on the bill.
-- **The end.** Of all the lines that you can type, just the right guess, giving up and quitting end
-  a single case, and no line is played after that. The solution is looked up only as a case is won or
-  lost.
-- **Dealing.** A dealt window has three or four primes, doesn't look the same upside down and matches
-  at least its level's minimum of positions, no two of which have the same number.
-- **A tour's purse.** It's never below 0. It starts with 5 coins, gains each case's par as that opens,
-  pays the listed price of each purchase and is emptied by a lost case. No other move changes it. A
-  test, a hint or the names is sold exactly when the purse can pay. Otherwise you get only the refusal,
-  and nothing changes.
-- **A tour's cases.** Each starts as the single case with its number does, and a purchase follows the
-  same rules as there. Only a right guess solves it, and only giving up or a wrong guess that you
-  can't pay for loses it, with nothing added to Spent. No line is played after quitting or the fifth.
-- **A random tour.** Its two easy cases never have the same marks in the same cells. A tour that you
-  choose is started with just that number.
-- **Lost output.** A tour plays no line once a write of its opening, its resumed page or a reply has
-  failed.
-- **Saving.** A tour's record has its number and the commands that changed it, in order, and nothing in
-  the tour changes unless the record does. A move that changes the tour is answered only once the
-  record has been saved to FILE. If FILE opens, the resumed tour has just the record that it holds.
+- **The scrap is true.** It's cut from the real spiral, and its marks, factors and differences are exact.
+- **The notebook is right.** It keeps just the positions that fit your evidence, and yours is always one
+  of them. Every remainder and range that it works out is true of N.
+- **Hints help.** A suggested test always rules something out, and there is one as long as two numbers
+  are possible. Guessing is advised exactly when the names are on offer, and even the unluckiest guesser
+  would pay less than the test costs.
+- **Guesses are judged fairly.** Only N wins, and a wrong guess is blamed on the first evidence, if any,
+  that had ruled it out.
+- **The bill is honest.** A new test costs what the table says, and nothing is charged for twice.
+- **A deal is a real puzzle.** Its scrap has three or four primes, and matches at least the minimum
+  number of positions for its level. A random tour's two easy scraps differ.
+- **A tour's purse follows the rules above** at each move, and is never below 0.
+- **A tour saves a move before answering it,** and plays no further once its output is lost.
 
 ## What's only tested
-- Reading options, commands and cell names, drawing the scrap, and putting the figures into words. That
-  includes the figures worked out as they're printed: the remainder of the stretch's first number, how
-  many positions a clue ruled out, the receipt, the rating and the ending's map.
-- That each reply has the figures that were worked out for it, and no others.
-- That the notebook names N's side as soon as it can, and that a hint is good value.
-- The prices of a hint, the names and a wrong guess, each level's range and minimum, and par.
-- That dealing ends, and so does drawing a random tour. That a seed repeats its case, as earlier
-  releases dealt it.
-- That a case opens, and a tour resumes, in under a second.
-- That the briefing, the free commands and the end of input don't give N away by other means.
-- That a new tour is saved before its opening is printed.
-- That a saved tour opens again, with the same purse, notebook and score, including what an older tour
-  paid for even cells. That a file which play couldn't have left is refused.
-- That a save outlasts a kill, a power cut or a failing disk, and that two games on one file erase
-  none of each other's moves. These run on a simulated machine.
-- A tour's exit codes, its order of levels, its score and the rest of its wording.
-- That play never crashes. Indexes and overflow are checked as the program runs, and so is the
-  primality of each divisor in the notebook.
+`stet test --scripts` tests the rest, with whole transcripts, generated moves and two referees in test/
+that play the built game and keep their own spiral, notebook and purse.
 
-test/referee.py plays 45 whole games across the levels, with a spiral, a notebook and a bill of its
-own. It checks the briefing's figures, par, the notebook's page and the ending, and expects the exact
-reply to each test, suggestion, wrong guess and request for the names.
-
-test/tour_referee.py plays six random tours with a purse of its own, and kills and resumes them as it
-goes. It expects every byte, from the same cases played singly.
-
-test/deals.py pins 730 deals across the levels, and test/speed.py times some 200 cases and tours.
-test/lost_output.py cuts a tour's output short in each page and reply.
+- Reading options and commands is only tested. So are drawing the scrap and wording each reply, including
+  the figures in a receipt, a rating and the score.
+- So are par, the prices of a hint, the names and a wrong guess, each level's range and minimum, and the
+  order of a tour's levels.
+- Tests check that a hint is good value, that the notebook names N's side and combines its remainders as
+  soon as it can, and that nothing free gives N away.
+- They check that a case is dealt as in earlier releases, that a case opens and a tour resumes in under a
+  second, and that play doesn't crash.
+- They check that a new tour is saved before it's shown, that a saved one comes back as you left it, old
+  prices included, and that a bad file is refused. They check the exit codes too.
+- On a simulated machine, they check that a save outlasts a kill, a power cut or a failing disk, and that
+  two games on one file erase none of each other's moves.

@@ -1,4 +1,4 @@
-// Lost on the Spiral: a number detective puzzle that reads and prints whole lines.
+// The command for Lost on the Spiral. It reads the options and the player's lines, and prints.
 import cli
 import io
 import ./dealer

@@ -1,4 +1,4 @@
-// Whole games, compared byte for byte with the files in test/transcripts/.
+// Whole games, compared byte for byte with the files in test/transcripts/ and with README.md.
 import server/scenarios { CommandResult, run_command }
 import ./main { with_tool }
 
@@ -13,6 +13,23 @@ pub fn expect_transcript(arguments: Str, lines: Str, name: Str) {
 }
 
 // Single cases
+
+const readme: [u8] = embed "../README.md"
+
+test "the example in README.md runs as it's shown" with scenarios {
+  (_, rest) = readme.utf8_lossy().cut_text("    $ tmp/main --case 1\n")
+  typed: [Str] = ["factor E3", "diff A1"]
+  var shown = ""
+  for line in (rest else panic("the example begins with its command")).lines() {
+    if not line.is_empty() and not line.starts_with("    ") { break }
+    text = line.trim_prefix("    ")
+    if not typed.has(text) { shown.add("{text}\n") }
+  }
+
+  with_tool(() => {
+    expect run_command("--case 1", input: typed.join("\n")) == CommandResult { stdout: shown }
+  })
+}
 
 test "a case is won at par, by buying the last name" with scenarios {
   with_tool(() => {
